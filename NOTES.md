@@ -1,0 +1,20 @@
+# Notes
+
+## Open questions about the spec
+
+- **Does a raise bind you?** The spec doesn't say what a raise does. Here it's a promise: you can't
+  call until those blocks are walked. In return, those whom it covers can stop fibbing.
+- **Does a quiet word use up your turn?** Here it doesn't, but there's only one at each corner.
+- **Does "careful reading" include the quiet words?** Here it does. A player who wastes them, or
+  raises past the right corner, may be left guessing.
+
+## Rules that must always hold
+
+1. If I read carefully, I can find the right corner and my own grief on every walk, without luck.
+2. The street dances only when I call at the first corner where everyone is ready, me included.
+   Any sooner, someone who wasn't ready drops out. Any later, the crowd has gone.
+3. Each musician's habit is the same on every walk, and a tell never misleads me.
+4. A quiet word always gets me the truth and a memory, and I never get more than three.
+5. Nobody tells me my own grief until the walk is over.
+6. Every lie is owned up to at the end, with its kind or proud reason.
+7. A slip of the keyboard, or a move that isn't allowed, costs me nothing.
