@@ -1,0 +1,105 @@
+// The five musicians, and the habit by which each turns a true need into a bid. A habit depends on
+// nothing but its Situation, which is why it holds from walk to walk.
+
+pub table Musician | called: Str  | instrument: Str {
+  cleo             | "Cleo"       | "trombone"
+  royal            | "Royal"      | "tuba"
+  junie            | "Junie"      | "drum"
+  odile            | "Miss Odile" | "clarinet"
+  desmond          | "Desmond"    | "sax"
+}
+
+pub const last_corner = 10
+
+pub type Corner = Int where 1 <= it <= last_corner
+
+// The slow blocks that one person still needs.
+pub type Need = Int where 0 <= it < last_corner
+
+// A number that's said aloud. The largest is two people's needs together.
+pub type Blocks = Int where 0 <= it < 2 * last_corner
+
+// What a musician knows when it's their turn to bid.
+pub data Situation {
+  corner: Corner,
+  need: Need,
+  leader_need: Need,
+  promised: Need?,  // what's left of the leader's raise, if one stands
+  highest: Blocks,  // the highest bid so far at this corner, counting the leader's
+  last: Blocks,     // the last number that anyone said, even at the corner before
+}
+
+pub data Bid { blocks: Blocks, shows_tell: Bool = false }
+
+pub fn bid(who: Musician, situation: Situation) -> Bid {
+  // Those who are ready never look as if they weren't.
+  claim if who is :royal | :junie and situation.need == 0 { not result.shows_tell }
+
+  // Royal never bids high, and polishes his horn exactly when he bids low.
+  claim if who is :royal {
+    result.blocks <= situation.need and result.shows_tell == (result.blocks < situation.need)
+  }
+
+  // Junie echoes, and holds his handkerchief exactly when the echo is too short for him.
+  claim if who is :junie {
+    result.blocks == situation.last and result.shows_tell == (result.blocks < situation.need)
+  }
+
+  // Cleo comes to your shoulder exactly when she bids high, and the extra is what you need.
+  claim if who is :cleo {
+    result.shows_tell == (result.blocks != situation.need)
+      and result.blocks - situation.need
+        == if result.shows_tell { situation.leader_need } else { 0 }
+  }
+
+  // Miss Odile never bids low, and Desmond never bids high.
+  claim if who is :odile { result.blocks >= situation.need }
+  claim if who is :desmond { result.blocks <= situation.need }
+
+  // Once the leader has asked for enough for them both, nobody but the echo has a reason to fib.
+  claim if who is not :junie and situation.promised is some(promised) {
+    if max(situation.need, situation.leader_need) <= promised <= situation.highest {
+      result.blocks == situation.need
+    }
+  }
+
+  match who {
+    :cleo => carry_the_leader(situation)
+    :royal => save_face(situation)
+    :junie => echo(situation)
+    :odile => ask_for_one_more(situation)
+    :desmond => hurry(situation)
+  }
+}
+
+// If nobody has asked for enough for the leader yet, Cleo adds the leader's blocks to her own.
+fn carry_the_leader(situation: Situation) -> Bid {
+  if situation.highest >= situation.leader_need { return Bid { blocks: situation.need } }
+  Bid { blocks: situation.need + situation.leader_need, shows_tell: true }
+}
+
+// Royal won't be seen to need the most. If nobody has asked for as much yet, he knocks two off.
+fn save_face(situation: Situation) -> Bid {
+  if situation.highest >= situation.need { return Bid { blocks: situation.need } }
+  Bid { blocks: max(situation.need - 2, 0), shows_tell: true }
+}
+
+fn echo(situation: Situation) -> Bid {
+  Bid { blocks: situation.last, shows_tell: situation.last < situation.need }
+}
+
+// Miss Odile asks for one more than the leader needs, even when that's none, unless she needs more.
+fn ask_for_one_more(situation: Situation) -> Bid {
+  if situation.raise_covers(situation.leader_need) { return Bid { blocks: situation.need } }
+  Bid { blocks: max(situation.need, situation.leader_need + 1) }
+}
+
+// Desmond starts with the truth, and then counts two for every block that's walked.
+fn hurry(situation: Situation) -> Bid {
+  if situation.raise_covers(situation.need) { return Bid { blocks: situation.need } }
+  Bid { blocks: max(situation.need - (situation.corner - 1), 0) }
+}
+
+fn Situation.raise_covers(self, need: Need) -> Bool {
+  @promised is some(promised) and promised >= need
+}
