@@ -1,0 +1,90 @@
+// What's settled before a walk begins: everyone's grief, and who speaks when.
+import random
+import ./band { Corner, Musician, Need, last_corner }
+
+pub const earliest_ready = 2
+pub const latest_ready = 8
+
+// Nobody dances sooner than this, which leaves time to use every quiet word first.
+const earliest_right_corner = 4
+
+// A grief is measured by the corner at which its owner is ready to dance.
+pub type Grief = Int where earliest_ready <= it <= latest_ready
+
+pub type Person = leader | musician(Musician)
+
+pub type Order = [Musician; 5] where Musician.all.all(who => it.has(who))
+
+pub data Griefs { leader: Grief, musicians: [Grief; 5] }
+
+// Cleo opens the bidding at the first corner. Nobody has asked for the leader yet, so she's sure to
+// carry the leader's grief there, and that's what makes it possible to read on every walk.
+pub data Deal { griefs: Griefs, orders: [Order; last_corner] }
+  where orders[0][0] == :cleo and griefs.right_corner() >= earliest_right_corner
+
+pub fn Griefs.of(self, person: Person) -> Grief {
+  match person {
+    :leader => @leader
+    :musician(who) => @musicians[Int(who)]
+  }
+}
+
+pub fn Griefs.need(self, person: Person, corner: Corner) -> Need { max(@of(person) - corner, 0) }
+
+// Whoever needs the longest. In a tie, a musician comes before the leader.
+pub fn Griefs.deepest(self) -> Person {
+  claim every person: Person { @of(person) <= @of(result) }
+
+  var deepest = Person.leader
+  for at, who in Musician.all {
+    invariant @leader <= @of(deepest) and every i in 0..at { @musicians[i] <= @of(deepest) }
+
+    if @of(:musician(who)) >= @of(deepest) { deepest = :musician(who) }
+  }
+
+  deepest
+}
+
+pub fn Griefs.right_corner(self) -> Grief { @of(@deepest()) }
+
+// The same number always gives the same walk.
+pub fn Deal.numbered(number: u32) -> Deal {
+  var rng = random.new(number)
+  griefs = draw_griefs(edit rng)
+  var orders: [Order; last_corner] = [draw_order(edit rng); last_corner]
+  for edit order in orders[1..] { order = draw_order(edit rng) }
+  orders[0] = with_cleo_first(orders[0])
+  Deal { griefs, orders }
+}
+
+// The right corner is drawn first. The largest of six free draws would nearly always be a late one.
+fn draw_griefs(edit rng: random.Rng) -> Griefs {
+  right_corner = rng.between(earliest_right_corner, latest_ready)
+  var griefs = Griefs {
+    leader: rng.between(earliest_ready, right_corner - 1),
+    musicians: [earliest_ready; 5],
+  }
+
+  for edit grief in griefs.musicians { grief = rng.between(earliest_ready, right_corner - 1) }
+
+  // The leader's grief is the deepest on two walks in seven, twice as often as anyone else's.
+  place = rng.below(7)
+  if place < 5 { griefs.musicians[place] = right_corner } else { griefs.leader = right_corner }
+  griefs
+}
+
+fn draw_order(edit rng: random.Rng) -> Order {
+  var order = Musician.all
+  rng.shuffle(edit order)
+
+  // allow(slow-guard): there are only five musicians
+  order
+}
+
+fn with_cleo_first(order: Order) -> Order {
+  var moved: [Musician; 5] = order
+  moved.swap(0, order.find(:cleo) else panic("every order has Cleo in it"))
+
+  // allow(slow-guard): there are only five musicians
+  moved
+}
