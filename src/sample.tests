@@ -1,0 +1,21 @@
+// A walk that's simple enough to work out by hand.
+import ./band { Musician }
+import ./deal { Deal, Grief, Griefs }
+import ./walk { Walk }
+
+// The band always speaks in this order: Cleo, Royal, Junie, Miss Odile, Desmond.
+pub fn walk_with(
+  leader: Grief = 5,
+  cleo: Grief = 3,
+  royal: Grief = 6,
+  junie: Grief = 4,
+  odile: Grief = 2,
+  desmond: Grief = 5,
+) -> Walk {
+  griefs = Griefs { leader, musicians: [cleo, royal, junie, odile, desmond] }
+  Walk(Deal { griefs, orders: [Musician.all; 10] })
+}
+
+pub fn pass_until(edit walk: Walk, corner: Int) {
+  while walk.round.corner < corner { walk.pass() }
+}

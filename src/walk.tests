@@ -1,0 +1,55 @@
+import ./sample { pass_until, walk_with }
+
+fn numbers(walk: Walk) -> List<Int> { walk.round.bids.map(bid => Int(bid.blocks)) }
+
+fn verdict_at(take walk: Walk, corner: Int) -> Verdict {
+  pass_until(edit walk, corner)
+  walk.call().verdict
+}
+
+test "the bids at each corner follow from the griefs and from what was said before" {
+  var walk = walk_with()
+  expect numbers(walk) == [6, 5, 5, 5, 4]
+  walk.pass()
+  expect numbers(walk) == [4, 4, 4, 4, 2]
+  walk.pass()
+  expect numbers(walk) == [2, 1, 1, 3, 0]
+  pass_until(edit walk, 5)
+  expect numbers(walk) == [0, 0, 0, 1, 0]
+  expect walk.round.bid_of(:royal).shows_tell
+}
+
+test "when Junie speaks first, he echoes the corner before" {
+  var deal = walk_with().deal
+  deal.orders[1] = [:junie, :royal, :cleo, :odile, :desmond]
+  var walk = Walk(deal)
+  walk.pass()
+  expect walk.round.bid_of(:junie).blocks == 4
+}
+
+test "only the first corner where everyone is ready is right" {
+  expect verdict_at(walk_with(), 5) == :too_soon(:musician(:royal))
+  expect verdict_at(walk_with(), 6) == :just_right
+  expect verdict_at(walk_with(), 7) == :too_late(1)
+  expect verdict_at(walk_with(), 10) == :too_late(4)
+}
+
+test "the leader's own grief counts" {
+  expect verdict_at(walk_with(leader: 8), 6) == :too_soon(:leader)
+  expect verdict_at(walk_with(leader: 8), 8) == :just_right
+}
+
+test "the crowd stays until the right corner has gone by" {
+  var walk = walk_with()
+  pass_until(edit walk, 6)
+  expect not walk.is_crowd_leaving()
+  walk.pass()
+  expect walk.is_crowd_leaving()
+}
+
+test "there's no walking past the gate" {
+  var walk = walk_with()
+  pass_until(edit walk, 10)
+  expect walk.pass() fails :at_the_gate
+  expect walk.call().rounds.map(round => Int(round.corner)) == [1, 2, 3, 4, 5, 6, 7, 8, 9, 10]
+}
