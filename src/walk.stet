@@ -6,18 +6,30 @@ import ./deal { Deal, Griefs, Order, Person }
 // All that was said at one corner.
 pub data Round {
   corner: Corner,
+  promised: Need?,  // what's left of an earlier raise, which is the leader's opening bid
   order: Order,
   bids: [Bid; 5],  // in the order of Musician.all
+  raised: Need? = none,
 }
 
 pub fn Round.bid_of(self, who: Musician) -> Bid { @bids[Int(who)] }
 
 pub fn Round.last_bid(self) -> Blocks { @bid_of(@order[4]).blocks }
 
+// The blocks that the leader has promised, and that haven't been walked yet.
+pub fn Round.blocks_owed(self) -> Need { @promised else 0 }
+
+// A raise has to top both the last bid and the leader's own.
+pub fn Round.smallest_raise(self) -> Int { max(@last_bid(), @blocks_owed()) + 1 }
+
+pub fn Round.blocks_to_gate(self) -> Need { last_corner - @corner }
+
 pub type Walk { deal: Deal, pub readonly round: Round, earlier: List<Round> = [] }
+  // No promise can leave the leader stuck at the gate, unable to walk on or to call.
+  claim @round.blocks_owed() <= @round.blocks_to_gate()
 
 // Why a move isn't allowed.
-pub type Refusal = at_the_gate
+pub type Refusal = at_the_gate | raise_too_small | raise_past_the_gate | blocks_owed
 
 pub type Verdict =
   | too_soon(Person)  // who drops out
@@ -29,20 +41,21 @@ pub data Ending { verdict: Verdict, griefs: Griefs, rounds: List<Round> }
 pub spec fn Walk.griefs(self) -> Griefs { @deal.griefs }
 
 pub fn Walk.new(take deal: Deal) -> Walk {
-  round = hear_bids(deal, 1, 0)
+  round = hear_bids(deal, 1, none, 0)
   Walk { deal, round }
 }
 
 // Goes around the band at one corner. `last_said` is the last number from the corner before.
-fn hear_bids(deal: Deal, corner: Corner, last_said: Blocks) -> Round {
+fn hear_bids(deal: Deal, corner: Corner, promised: Need?, last_said: Blocks) -> Round {
   order = deal.orders[corner - 1]
-  var bids = [Bid { blocks: 0 }; 5], highest: Blocks = 0, last = last_said
+  var bids = [Bid { blocks: 0 }; 5], highest: Blocks = promised else 0
+  var last: Blocks = promised else last_said
   for who in order {
     bid = band.bid(who, Situation {
       corner,
       need: deal.griefs.need(:musician(who), corner),
       leader_need: deal.griefs.need(:leader, corner),
-      promised: none,
+      promised,
       highest,
       last,
     })
@@ -52,7 +65,7 @@ fn hear_bids(deal: Deal, corner: Corner, last_said: Blocks) -> Round {
     last = bid.blocks
   }
 
-  Round { corner, order, bids }
+  Round { corner, promised, order, bids }
 }
 
 pub fn Walk.rounds(self) -> List<Round> { @earlier + [@round] }
@@ -64,8 +77,33 @@ pub fn Walk.pass(edit self) {
   claim @deal == old @deal
 
   if @round.corner == last_corner { fail Refusal.at_the_gate }
-  next = hear_bids(@deal, @round.corner + 1, @round.last_bid())
-  @earlier.push(replace(edit @round, next))
+  @walk_on(none)
+}
+
+// Bids in the leader's own name, which is a promise to walk that many blocks, and walks the first.
+pub fn Walk.raise(edit self, blocks: Int) {
+  claim succeeds == (old @round.smallest_raise() <= blocks <= old @round.blocks_to_gate())
+  claim if fails {
+    identical(self, old self)
+  } else {
+    @round.corner == old @round.corner + 1 and @round.blocks_owed() == blocks - 1
+  }
+
+  claim @deal == old @deal
+
+  if blocks < @round.smallest_raise() { fail Refusal.raise_too_small }
+  if blocks > @round.blocks_to_gate() { fail Refusal.raise_past_the_gate }
+  @walk_on(blocks)
+}
+
+fn Walk.walk_on(edit self, raised: Need?) {
+  proved require @round.corner < last_corner and (raised else 0) <= @round.blocks_to_gate()
+
+  // A promise still stands, as a bid of none, at the corner where it runs out.
+  owed = raised else @round.blocks_owed()
+  promised: Need? = if owed > 0 { owed - 1 } else { none }
+  @earlier.push(Round { ..@round, raised })
+  @round = hear_bids(@deal, @round.corner + 1, promised, @round.last_bid())
 }
 
 // This only shows once the right corner has gone by, so it's no help in finding it.
@@ -78,12 +116,16 @@ spec fn is_everyone_ready(griefs: Griefs, corner: Int) -> Bool {
 // Calls the change from dirge to dance.
 pub fn Walk.call(self) -> Ending {
   spec corner = @round.corner
-  claim (result.verdict is :too_soon(_)) == not is_everyone_ready(@griefs(), corner)
-  claim (result.verdict is :too_late(_)) == is_everyone_ready(@griefs(), corner - 1)
+  claim fails == (@round.blocks_owed() > 0)
+  claim if succeeds {
+    (result.verdict is :too_soon(_)) == not is_everyone_ready(@griefs(), corner)
+      and (result.verdict is :too_late(_)) == is_everyone_ready(@griefs(), corner - 1)
+  }
 
   // Nobody who was ready drops out.
-  claim if result.verdict is :too_soon(person) { @griefs().of(person) > corner }
+  claim if succeeds and result.verdict is :too_soon(person) { @griefs().of(person) > corner }
 
+  if @round.blocks_owed() > 0 { fail Refusal.blocks_owed }
   griefs = @deal.griefs
   overshoot = @round.corner - griefs.right_corner()
   verdict: Verdict = if overshoot < 0 {

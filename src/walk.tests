@@ -53,3 +53,39 @@ test "there's no walking past the gate" {
   expect walk.pass() fails :at_the_gate
   expect walk.call().rounds.map(round => Int(round.corner)) == [1, 2, 3, 4, 5, 6, 7, 8, 9, 10]
 }
+
+test "a raise that's long enough for everyone brings out the truth" {
+  var walk = walk_with()
+  walk.raise(5)
+  expect walk.round.promised == 4
+  expect numbers(walk) == [1, 4, 4, 0, 3]  // Only Junie, who needs 2, is still off.
+}
+
+test "a raise has to top the last bid, and end by the gate" {
+  var walk = walk_with()
+  expect walk.raise(each(Int.min_value(), 0, 4)) fails :raise_too_small
+  expect walk.raise(each(10, Int.max_value())) fails :raise_past_the_gate
+  walk.raise(9)
+  expect walk.raise(8) fails :raise_too_small
+  expect verdict_at(walk, 10) == :too_late(4)
+}
+
+test "there's no calling until the promised blocks are walked" {
+  var walk = walk_with()
+  walk.raise(5)
+  pass_until(edit walk, 5)
+  expect walk.call() fails :blocks_owed
+  walk.pass()
+  expect walk.call().verdict == :just_right
+  expect walk.round.promised == 0
+  walk.pass()
+  expect walk.round.promised is none
+}
+
+test "when Junie speaks first after a raise, he echoes the leader" {
+  var deal = walk_with().deal
+  deal.orders[1] = [:junie, :royal, :cleo, :odile, :desmond]
+  var walk = Walk(deal)
+  walk.raise(7)
+  expect walk.round.bid_of(:junie).blocks == 6
+}
