@@ -3,12 +3,18 @@
 import ./band { Bid, Blocks, Corner, Musician, Need, Situation, last_corner }
 import ./deal { Deal, Griefs, Order, Person }
 
+pub const quiet_words = 3
+
+// What a quiet word brought out.
+pub data Truth { who: Musician, need: Need }
+
 // All that was said at one corner.
 pub data Round {
   corner: Corner,
   promised: Need?,  // what's left of an earlier raise, which is the leader's opening bid
   order: Order,
   bids: [Bid; 5],  // in the order of Musician.all
+  truth: Truth? = none,
   raised: Need? = none,
 }
 
@@ -24,12 +30,30 @@ pub fn Round.smallest_raise(self) -> Int { max(@last_bid(), @blocks_owed()) + 1 
 
 pub fn Round.blocks_to_gate(self) -> Need { last_corner - @corner }
 
-pub type Walk { deal: Deal, pub readonly round: Round, earlier: List<Round> = [] }
+fn Round.words_spent(self) -> Int {
+  if @truth is none { 0 } else { 1 }
+}
+
+pub type Walk {
+  deal: Deal,
+  pub readonly round: Round,
+  earlier: List<Round> = [],
+  pub readonly words_left: Size = quiet_words,
+}
+  // Every truth was paid for with a quiet word.
+  claim @earlier.sum(round => round.words_spent()) + @round.words_spent() + @words_left
+    == quiet_words
   // No promise can leave the leader stuck at the gate, unable to walk on or to call.
   claim @round.blocks_owed() <= @round.blocks_to_gate()
 
 // Why a move isn't allowed.
-pub type Refusal = at_the_gate | raise_too_small | raise_past_the_gate | blocks_owed
+pub type Refusal =
+  | at_the_gate
+  | raise_too_small
+  | raise_past_the_gate
+  | blocks_owed
+  | no_words_left
+  | word_spent_here
 
 pub type Verdict =
   | too_soon(Person)  // who drops out
@@ -104,6 +128,27 @@ fn Walk.walk_on(edit self, raised: Need?) {
   promised: Need? = if owed > 0 { owed - 1 } else { none }
   @earlier.push(Round { ..@round, raised })
   @round = hear_bids(@deal, @round.corner + 1, promised, @round.last_bid())
+}
+
+// Spends a quiet word on one musician's bid. Nobody else hears, so no later bid changes.
+pub fn Walk.challenge(edit self, who: Musician) -> Need {
+  claim succeeds == (old @words_left > 0 and old @round.truth is none)
+  claim if fails {
+    identical(self, old self)
+  } else {
+    result == max(@griefs().musicians[Int(who)] - @round.corner, 0)
+      and @words_left == old @words_left - 1
+      and @round == Round { ..old @round, truth: Truth { who, need: result } }
+  }
+
+  claim @deal == old @deal
+
+  if @words_left == 0 { fail Refusal.no_words_left }
+  if @round.truth is not none { fail Refusal.word_spent_here }
+  need = @deal.griefs.need(:musician(who), @round.corner)
+  @round.truth = Truth { who, need }
+  @words_left -= 1
+  need
 }
 
 // This only shows once the right corner has gone by, so it's no help in finding it.

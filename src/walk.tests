@@ -89,3 +89,15 @@ test "when Junie speaks first after a raise, he echoes the leader" {
   walk.raise(7)
   expect walk.round.bid_of(:junie).blocks == 6
 }
+
+test "there are three quiet words, and one at each corner" {
+  var walk = walk_with()
+  expect walk.challenge(:cleo) == 2
+  expect walk.challenge(:royal) fails :word_spent_here
+  walk.pass()
+  expect walk.challenge(:royal) == 4
+  walk.pass()
+  expect walk.challenge(:odile) == 0
+  walk.pass()
+  expect walk.challenge(:junie) fails :no_words_left
+}
