@@ -43,8 +43,24 @@ pub type Walk {
   // Every truth was paid for with a quiet word.
   claim @earlier.sum(round => round.words_spent()) + @round.words_spent() + @words_left
     == quiet_words
+  claim is_readable(@round.bids, @deal.griefs, @round.corner)
   // No promise can leave the leader stuck at the gate, unable to walk on or to call.
   claim @round.blocks_owed() <= @round.blocks_to_gate()
+
+// The signs in one corner's bids that a careful reader can always count on.
+spec fn is_readable(bids: [Bid; 5], griefs: Griefs, corner: Corner) -> Bool {
+  Musician.all.all(who => gives_sign(who, bids[Int(who)], griefs, corner))
+}
+
+spec fn gives_sign(who: Musician, bid: Bid, griefs: Griefs, corner: Corner) -> Bool {
+  need = griefs.need(:musician(who), corner)
+  match who {
+    :royal => (bid.blocks == 0 and not bid.shows_tell) == (need == 0)
+    :cleo => corner > 1 or bid.blocks == need + griefs.leader - 1
+    :desmond => corner > 1 or bid.blocks == need
+    :junie | :odile => true
+  }
+}
 
 // Why a move isn't allowed.
 pub type Refusal =
@@ -71,10 +87,20 @@ pub fn Walk.new(take deal: Deal) -> Walk {
 
 // Goes around the band at one corner. `last_said` is the last number from the corner before.
 fn hear_bids(deal: Deal, corner: Corner, promised: Need?, last_said: Blocks) -> Round {
+  proved require corner > 1 or promised is none
+  claim is_readable(result.bids, deal.griefs, corner)
+  claim result == Round { corner, promised, order: deal.orders[corner - 1], bids: result.bids }
+
   order = deal.orders[corner - 1]
   var bids = [Bid { blocks: 0 }; 5], highest: Blocks = promised else 0
   var last: Blocks = promised else last_said
-  for who in order {
+  for turn, who in order {
+    invariant every i in 0..turn {
+      gives_sign(order[i], bids[Int(order[i])], deal.griefs, corner)
+    }
+
+    invariant corner > 1 or turn > 0 or highest == 0
+
     bid = band.bid(who, Situation {
       corner,
       need: deal.griefs.need(:musician(who), corner),
