@@ -1,0 +1,39 @@
+// Lays out text for a terminal that's 80 columns wide.
+import unicode/wrapping
+
+pub const width = 78
+
+pub const number_words: List<Text> = [
+  "none", "one", "two", "three", "four", "five", "six", "seven", "eight", "nine", "ten", "eleven",
+  "twelve", "thirteen", "fourteen", "fifteen", "sixteen", "seventeen", "eighteen", "nineteen",
+]
+
+// Wraps each line of the text as a paragraph of its own, with a blank line after it.
+pub fn paragraphs(text: Str) -> Text { text.lines().map(line => hanging("", line) + "\n").join("") }
+
+// Wraps the text in a column to the right of the label.
+pub fn hanging(label: Str, text: Str) -> Text {
+  indent = " ".repeat(label.size)
+  rows = wrapping.at_spaces(text, F64(width - label.size), word => F64(word.size))
+  label + rows.join("\n" + indent) + "\n"
+}
+
+pub fn heading(title: Str) -> Text { "-- {title} ".pad_end(width, '-') + "\n\n" }
+
+pub fn capitalized(word: Str) -> Text { word[..1].upper_ascii() + word[1..] }
+
+// A count with its noun, as in "one block" or "three blocks".
+pub fn counted(count: Int, noun: Str) -> Text {
+  match count {
+    0 => "no {noun}s"
+    1 => "one {noun}"
+    else => "{number_words[count]} {noun}s"
+  }
+}
+
+expect paragraphs("a  b\nc") == "a b\n\nc\n\n"
+expect hanging("x: ", "a".repeat(74) + " b") == "x: " + "a".repeat(74) + "\n   b\n"
+expect heading("Hi").size == width + 2
+expect capitalized(counted(3, "block")) == "Three blocks"
+expect counted(1, "block") == "one block"
+expect counted(0, "block") == "no blocks"
