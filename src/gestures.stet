@@ -1,0 +1,80 @@
+// What each musician is seen doing as they bid. A tell is always worded around the same thing:
+// Royal's polishing, Junie's handkerchief, and Cleo at your shoulder. No other gesture may mention
+// those.
+import ./band { Bid, Musician }
+
+// `turn` picks among the wordings, so that the next corner gets the next one.
+pub fn describe(who: Musician, bid: Bid, turn: Size) -> Text {
+  choices = (if bid.shows_tell { tells(who) } else { idle(who) }).lines()
+  choices[turn % choices.size]
+}
+
+fn tells(who: Musician) -> Str {
+  match who {
+    :cleo => """
+      She has drifted up to your shoulder.
+      She says it from just behind your shoulder.
+      She picks a thread off your shoulder.
+      Her slide comes to rest by your shoulder.
+      """
+    :royal => """
+      He polishes the bell with his cuff.
+      He breathes on the brass and polishes it.
+      "Don't wait on me." He polishes a valve cap.
+      He polishes a spot that was already shining.
+      """
+    :junie => """
+      He twists the handkerchief on his drum.
+      His hand has closed on his handkerchief.
+      He folds his handkerchief, and refolds it.
+      He says it down into his handkerchief.
+      """
+    :odile | :desmond => panic("{who.called} has no tell")
+  }
+}
+
+fn idle(who: Musician) -> Str {
+  match who {
+    :cleo => """
+      She empties her spit valve in the gutter.
+      She nods to a neighbor on a stoop.
+      She works her slide out and back.
+      She steps around a pothole she knows well.
+      She pushes her cap back off her forehead.
+      """
+    :royal => """
+      He shifts the horn higher on his back.
+      He looks down the street after the hearse.
+      He touches his cap to a lady in a doorway.
+      He lets out a breath you can feel in your feet.
+      He wipes the back of his neck.
+      """
+    :junie => """
+      He hitches up his drum strap.
+      He tugs at a collar bought to grow into.
+      He rolls one stick between his fingers.
+      He looks around to see if that was all right.
+      He finds his mother in the crowd.
+      """
+    :odile => """
+      She settles her hat, which had not moved.
+      Her face is as smooth as a church fan.
+      "And I won't be argued with."
+      She wets her reed.
+      She unwraps a peppermint.
+      She watches a pigeon cross the street.
+      She smooths her gloves, a finger at a time.
+      She hums the alto line under her breath.
+      """
+    :desmond => """
+      He looks at a house that used to be blue.
+      He adjusts his neck strap.
+      He says it to his shoes.
+      Somebody calls him by his boyhood nickname.
+      He runs the keys without blowing.
+      He reads the street sign like an old letter.
+      He steps aside to let a child see.
+      He loosens his tie.
+      """
+  }
+}

@@ -1,0 +1,29 @@
+import ./sample { pass_until, walk_with }
+
+test "a corner shows each bid in the order it was made" {
+  var walk = walk_with()
+  walk.raise(5)
+  expect corner(walk, 0).lines()[5..11] == [
+    "  You, cornet           4  Your raise still stands.",
+    "  Cleo, trombone        1  She works her slide out and back.",
+    "  Royal, tuba           4  He touches his cap to a lady in a doorway.",
+    "  Junie, drum           4  He rolls one stick between his fingers.",
+    "  Miss Odile, clarinet  0  \"And I won't be argued with.\"",
+    "  Desmond, sax          3  He says it to his shoes.",
+  ]
+}
+
+test "the prompt offers only what's allowed" {
+  var walk = walk_with()
+  expect prompt(walk) == "Your move: pass, raise 5 (or more), ask NAME (3 left), call, or help.\n"
+  walk.raise(9)
+  _ = walk.challenge(:cleo)
+  expect prompt(walk) == "Your move: pass, or help.\n"
+  pass_until(edit walk, 10)
+  expect prompt(walk) == "Your move: ask NAME (2 left), call, or help.\n"
+}
+
+test "a quiet word is answered with the true number" (who: Musician) {
+  expect truth(who, walk_with().round, 3).contains("\"Three,")
+  expect truth(:desmond, walk_with().round, 4).contains("\"Four, same as I said.\"")
+}
