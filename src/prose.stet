@@ -8,13 +8,16 @@ pub const number_words: List<Text> = [
   "twelve", "thirteen", "fourteen", "fifteen", "sixteen", "seventeen", "eighteen", "nineteen",
 ]
 
-// Wraps each line of the text as a paragraph of its own, with a blank line after it.
-pub fn paragraphs(text: Str) -> Text { text.lines().map(line => hanging("", line) + "\n").join("") }
+// Refills each paragraph of the text, and puts a blank line after it.
+pub fn paragraphs(text: Str) -> Text {
+  text.split_text("\n\n").map(paragraph => hanging("", paragraph) + "\n").join("")
+}
 
 // Wraps the text in a column to the right of the label.
 pub fn hanging(label: Str, text: Str) -> Text {
   indent = " ".repeat(label.size)
-  rows = wrapping.at_spaces(text, F64(width - label.size), word => F64(word.size))
+  rows =
+    wrapping.at_spaces(text.replace("\n", " "), F64(width - label.size), word => F64(word.size))
   label + rows.join("\n" + indent) + "\n"
 }
 
@@ -31,7 +34,7 @@ pub fn counted(count: Int, noun: Str) -> Text {
   }
 }
 
-expect paragraphs("a  b\nc") == "a b\n\nc\n\n"
+expect paragraphs("a\nb\n\nc") == "a b\n\nc\n\n"
 expect hanging("x: ", "a".repeat(74) + " b") == "x: " + "a".repeat(74) + "\n   b\n"
 expect heading("Hi").size == width + 2
 expect capitalized(counted(3, "block")) == "Three blocks"

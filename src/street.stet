@@ -9,7 +9,9 @@ data Place { name: Text, sight: Text }
 const route: [Place; last_corner] = [
   Place {
     name: "Esplanade",
-    sight: "The last note of \"Just a Closer Walk\" goes up into the oaks. The band closes in to talk.",
+    sight: """
+      The last note of "Just a Closer Walk" goes up into the oaks. The band closes in to talk.
+      """,
   },
   Place {
     name: "Barracks",
@@ -21,7 +23,9 @@ const route: [Place; last_corner] = [
   },
   Place {
     name: "Ursulines",
-    sight: "The ladies of the benevolent society fall in, all in white, their umbrellas still furled.",
+    sight: """
+      The ladies of the benevolent society fall in, all in white, their umbrellas still furled.
+      """,
   },
   Place {
     name: "St. Philip",
@@ -113,10 +117,16 @@ pub fn refused(refusal: Refusal, round: Round) -> Text {
 pub fn raise_range(round: Round) -> Text {
   (low, high) = (round.smallest_raise(), round.blocks_to_gate())
   if low > high {
-    return "There's no room to raise. It would take {low}, and the street has {counted(high, "block")} left."
+    return """
+      There's no room to raise. It would take {low}, and the street has {counted(high, "block")}
+      left.
+      """
   }
 
-  "A raise has to top the last bid and your own, and end by the gate. Here you can say anything from 'raise {low}' to 'raise {high}'."
+  """
+    A raise has to top the last bid and your own, and end by the gate. Here you can say anything
+    from 'raise {low}' to 'raise {high}'.
+    """
 }
 
 pub fn truth(who: Musician, round: Round, need: Int) -> Text {

@@ -1,0 +1,74 @@
+// Describes what happens when the leader calls the change.
+import ./deal { Person }
+import ./prose { counted, heading, paragraphs }
+import ./walk { Ending }
+
+pub fn outcome(ending: Ending) -> Text {
+  call = paragraphs("""
+    You raise his cornet and call it. Junie throws on his snares, and the hearse goes on alone.
+    """)
+  match ending.verdict {
+    :too_soon(person) => heading("Too soon") + call + paragraphs(drops_out(person))
+    :just_right => heading("The whole street dances") + call + paragraphs(dance)
+    :too_late(blocks) => heading("Too late") + call + paragraphs(empty_street(blocks))
+  }
+}
+
+const dance = """
+  Royal comes in underneath like a river, and "Didn't He Ramble" goes up with all six of you inside
+  it. Every umbrella opens at once. The barber is dancing. The ladies in white are dancing. Men who
+  were his worst students in 1985 are buckjumping on top of somebody's porch, and somebody is up
+  there with them.
+
+  Miss Odile takes a chorus with tears running into her smile. Cleo and Desmond answer her together.
+  Nobody was hurried and nobody was kept waiting, and for one whole chorus you would swear there's a
+  second cornet, just behind the beat, where he always was.
+  """
+
+fn drops_out(person: Person) -> Str {
+  match person {
+    :leader => """
+      The band leaps, and you don't. Four bars in, your lip goes, and you're standing in the street
+      with his horn at your side while the tune walks off without you. You had counted everybody but
+      yourself. A stranger puts a hand on your back and leaves it there.
+      """
+    :musician(:cleo) => """
+      Cleo gets as far as the first big slide, and it comes out as a sob. She waves you all on and
+      sits down on a stoop with the trombone across her knees. She had been so busy with your grief
+      that nobody saw to hers.
+      """
+    :musician(:royal) => """
+      Eight bars in, the bottom falls out of the tune. Royal has stepped up on the curb and turned
+      to face a fence. "Sticky valve," he says, when someone asks. The band goes on, but nobody can
+      dance long without a floor.
+      """
+    :musician(:junie) => """
+      Junie plays the roll-off perfectly, just as he was taught, and then his sticks stop. He stands
+      there, fifteen years old, until his mother comes out of the crowd and unhooks the drum. The
+      band keeps time by its own feet.
+      """
+    :musician(:odile) => """
+      Miss Odile doesn't raise her clarinet. She takes it apart, joint by joint, and walks on behind
+      the hearse by herself at the old slow pace. The tune has a hole in the top of it, just her
+      size.
+      """
+    :musician(:desmond) => """
+      When the chorus comes around to the sax, there's nobody in it. Desmond has slipped off down a
+      side street, toward where he parked. He didn't want to be any trouble.
+      """
+  }
+}
+
+fn empty_street(blocks: Int) -> Text {
+  who_is_left = if blocks == 1 {
+    "You can still see the last umbrellas, going home furled."
+  } else {
+    "The porches are empty and the screen doors shut."
+  }
+
+  """
+    The band plays it beautifully, but the crowd has drifted home. {who_is_left} You were all ready
+    {counted(blocks, "block")} ago. One small girl on a stoop dances the whole tune through, and
+    he'd have said that was a house.
+    """
+}
