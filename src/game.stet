@@ -3,15 +3,18 @@ import ./command { Command }
 import ./deal { Deal }
 import ./finale
 import ./guide
+import ./memories { Memories }
 import ./prose { paragraphs }
 import ./street
 import ./walk { Refusal, Walk }
 
 type Stage = walking | over
 
-pub type Game { number: u32, walk: Walk, stage: Stage = :walking }
+pub type Game { number: u32, walk: Walk, memories: Memories, stage: Stage = :walking }
 
-pub fn Game.new(number: u32) -> Game { Game { number, walk: Walk(Deal.numbered(number)) } }
+pub fn Game.new(number: u32) -> Game {
+  Game { number, walk: Walk(Deal.numbered(number)), memories: Memories(number) }
+}
 
 pub fn Game.is_over(self) -> Bool { @stage is :over }
 
@@ -39,7 +42,7 @@ fn Game.obey(edit self, command: Command) -> Text {
     :raise(none) => paragraphs(street.raise_range(@walk.round))
     :ask(some(:musician(who))) => {
       need = @walk.challenge(who)
-      street.truth(who, @walk.round, need)
+      street.truth(who, @walk.round, need) + @memories.tell(who)
     }
     :ask(some(:leader)) => paragraphs("You're fine. You've been telling everybody so all morning.")
     :ask(none) => paragraphs("Ask whom? There's Cleo, Royal, Junie, Miss Odile and Desmond.")

@@ -24,9 +24,9 @@ pub const help = """
     raise N   Top the last bid, and walk on. You can't call until those N blocks
               are walked. But when the leader asks for enough, people have less
               reason to fib.
-    ask NAME  Challenge a bid with a quiet word, and hear the truth. You have
-              three for the walk, and time for one at a corner. It's still your
-              move afterward.
+    ask NAME  Challenge a bid with a quiet word, and hear the truth and a memory
+              of Prof. You have three for the walk, and time for one at a
+              corner. It's still your move afterward.
     call      Change from dirge to dance, here. Too soon, and someone drops out.
               Too late, and the crowd has gone home.
     quit      Leave the game.

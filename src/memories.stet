@@ -1,0 +1,85 @@
+// The small memories of Prof that a quiet word earns.
+import ./band { Musician }
+import ./prose { paragraphs }
+
+// Each musician goes through all of their memories before telling one again.
+pub type Memories { next: [Size; 5] }
+
+pub fn Memories.new(start: Size) -> Memories { Memories { next: [start; 5] } }
+
+pub fn Memories.tell(edit self, who: Musician) -> Text {
+  stories = stories_of(who).split_text("\n\n")
+  at = @next[Int(who)] % stories.size
+  @next[Int(who)] = at + 1
+  paragraphs(stories[at])
+}
+
+fn stories_of(who: Musician) -> Str {
+  match who {
+    :cleo => """
+      "I was nine and my arm wouldn't reach sixth position. The other teacher said flute. Prof tied
+      a shoelace to the slide and showed me how to throw it and fish it back. I still have the
+      shoelace."
+
+      "You remember when you quit, that spring? He set out your chair and your stand every day for
+      six weeks. Made us pass the music over it. He never said one word."
+
+      "He came to my wedding and told the band they were rushing. Then he danced with Renee's
+      grandmother until they stacked the chairs."
+
+      "He drove that Buick at exactly the tempo of whatever was on the radio. You prayed against
+      ballads."
+      """
+    :royal => """
+      "Fifth grade, I was the big boy who broke things. He walked me around the back, opened a case
+      and said, 'I have been waiting eleven years for somebody the right size.'"
+
+      "The winter our lights were off, he decided I needed extra lessons. Suppertime, every night,
+      at his house. I was thirty before it came to me I was the best player he had."
+
+      "He'd lay his hand flat on the bell while I played. Said he was checking my tone. His hearing
+      was about gone by then. That was how he listened."
+
+      "Last month I carried him up his own porch steps. He said, 'Royal, you're dragging.'"
+      """
+    :junie => """
+      "He made me play a whole month on a phone book. I didn't know what it was. He showed me his
+      name in it, and said, 'Aim for that.'"
+
+      "I dropped a stick in my first parade, right on Canal Street. He had one up his sleeve. He
+      said he'd carried it since 1979 and was glad to be shed of it."
+
+      "He signed my report card where it said guardian, one time Mama was working doubles. Then he
+      read it. Then we did fractions with whole notes until dark."
+
+      "My lesson's Thursday at four. I went by last Thursday anyhow. I did my rudiments on the
+      steps."
+      """
+    :odile => """
+      "In 1968 a man told him he couldn't bring a girl on the bandstand. Ambrose said that was a
+      pity, and started packing up the whole band. I played all night."
+
+      "He asked me to marry him once, on the Algiers ferry. I said no, and he said, 'Well, we still
+      have the ride back,' and bought me a snowball."
+
+      "When my Walter passed, Ambrose came and sat on my steps every evening, and didn't knock. Just
+      oiled his valves. Those were the best oiled valves in Louisiana."
+
+      "He could not cook. Fifty years that man brought the same potato salad, and fifty years I got
+      there early and fixed it. Don't you tell him."
+      """
+    :desmond => """
+      "After the storm he found out where every one of us had landed. I'm in a shelter in Houston,
+      and here comes a box of reeds. The note said, 'No excuses.'"
+
+      "He dried the whole band library on his clothesline, a page at a time. I've got the second
+      alto part to this hymn. You can see where the water stopped."
+
+      "He called every year on my birthday and played one note down the phone. I had to name it
+      before he'd say hello. It was always B flat."
+
+      "I told him I'd quit playing and gone into air conditioning. He said, 'People need both.' Then
+      he asked would I come look at his."
+      """
+  }
+}

@@ -1,0 +1,6 @@
+test "a musician tells all four memories before repeating one" (who: Musician, start: u32) {
+  var memories = Memories(start), told = List<Text>()
+  for _ in 0..5 { told.push(memories.tell(who)) }
+  expect Set.of(told).size == 4
+  expect told[4] == told[0]
+}
