@@ -5,6 +5,7 @@ import ./finale
 import ./guide
 import ./memories { Memories }
 import ./prose { paragraphs }
+import ./reckoning
 import ./street
 import ./walk { Refusal, Walk }
 
@@ -49,7 +50,7 @@ fn Game.obey(edit self, command: Command) -> Text {
     :call => {
       ending = @walk.call()
       @stage = :over
-      finale.outcome(ending)
+      finale.outcome(ending) + reckoning.tell(ending, @number)
     }
     :help => guide.help
     :quit => {

@@ -1,0 +1,126 @@
+// The repast after the walk, where every lie is owned up to, with its reason.
+import ./band { Corner, Musician }
+import ./deal { Griefs, Person }
+import ./prose { hanging, heading, paragraphs }
+import ./walk { Ending, Round }
+
+data Lie { corner: Corner, said: Int, needed: Int }
+
+// The leader's bids are the raises.
+fn said_by(person: Person, round: Round) -> Int? {
+  match person {
+    :leader => Int(try round.raised)
+    :musician(who) => Int(round.bid_of(who).blocks)
+  }
+}
+
+fn lie_in(round: Round, person: Person, griefs: Griefs) -> Lie? {
+  said = try said_by(person, round)
+  needed = griefs.need(person, round.corner)
+  if said == needed { none } else { Lie { corner: round.corner, said, needed } }
+}
+
+// `number` is the walk's, which picks among each musician's reasons.
+pub fn tell(ending: Ending, number: u32) -> Text {
+  var text = heading("What everybody needed")
+  for who in Musician.all { text += confession(:musician(who), ending, number) }
+  text
+    + confession(:leader, ending, number)
+    + paragraphs(
+      "The corner to call was {ending.griefs.right_corner()}. You called at {ending.rounds.size}."
+    )
+}
+
+fn confession(person: Person, ending: Ending, number: u32) -> Text {
+  subject = if person is :musician(who) { "{who.called} was" } else { "You were" }
+  title = "{subject} ready at corner {ending.griefs.of(person)}"
+  lies = ending.rounds.filter_map(round => lie_in(round, person, ending.griefs))
+  if lies.is_empty() { return paragraphs("{title}, and never told a lie.") }
+
+  reason = if person is :musician(who) { musician_reason(who, number) } else { leader_reason(lies) }
+  var text = "{title}.\n"
+  for lie in lies {
+    text += "    At corner {lie.corner}, said {lie.said} and needed {lie.needed}.\n"
+  }
+
+  text + hanging("  ", reason) + "\n"
+}
+
+fn leader_reason(lies: [Lie]) -> Text {
+  var reasons = List<Str>()
+  if lies.any(lie => lie.said > lie.needed) {
+    reasons.push("""
+      You asked for more than you needed so that nobody else would have to ask. You know who taught
+      you that.
+      """)
+  }
+
+  if lies.any(lie => lie.said < lie.needed) {
+    reasons.push("""
+      You asked for less than you needed because you had his horn in your hands, and wanted to look
+      fit to carry it.
+      """)
+  }
+
+  reasons.join(" ")
+}
+
+fn musician_reason(who: Musician, number: u32) -> Text {
+  choices = reasons_of(who).split_text("\n\n")
+  choices[Int(number) % choices.size]
+}
+
+fn reasons_of(who: Musician) -> Str {
+  match who {
+    :cleo => """
+      "Nobody had asked for enough for you, so I put your blocks on top of mine. I've been carrying
+      your stuff home since second grade."
+
+      "I added yours to mine, when nobody else had you covered. You had your shirt buttoned wrong,
+      cousin. You still do."
+
+      "He told me in the hospital, 'That one will count everybody else and forget to count
+      themselves.' So when the bids ran short, I counted you in with me."
+      """
+    :royal => """
+      "I wasn't going to be the one asking for the most, so I took two off. The bottom of the band
+      holds up the rest. He told me that when I was ten, and I never have set it down."
+
+      "If somebody had already asked for as much, fine. If not, I took two off. My daughter was on
+      that sidewalk, and she's never seen me need anything."
+
+      "He called me his rock. In front of people. So I took two off, sooner than be the neediest man
+      on the street. That horn has never been so clean."
+      """
+    :junie => """
+      "He always said a drummer's job is to listen to whoever's playing and back them up. So
+      whatever the last person said, I backed them up."
+
+      "Everybody sounded so lonesome saying their number. I thought if I said it too, there'd be two
+      of us."
+
+      "It's my first one. I said what the last person said so y'all would think I'd done this
+      before. He gave me the handkerchief. He said I'd know what it was for."
+      """
+    :odile => """
+      "I looked at what you needed and asked for one more. They hurried me at my Walter's, and I
+      danced before I could. Nobody is going to hurry you."
+
+      "What you needed, and one more for lagniappe. An old lady can be as slow as she likes and
+      nobody thinks a thing. I may as well spend it on somebody."
+
+      "Ambrose always asked for one more slow block when there was a young one grieving, and blamed
+      his knees. So I took your number and added his."
+      """
+    :desmond => """
+      "I told it true the once, and then I counted two for every block. You all stayed, and sat up
+      with him. I didn't like to spend your time on me."
+
+      "I started out honest. Then I saw those old ladies walking in the sun, and began taking off
+      two a block. I can do the rest of mine on the interstate."
+
+      "I counted down double. I've been telling everybody how well I'm doing over there, and I
+      wanted to look it. I have missed this street every day."
+      """
+  }
+}
