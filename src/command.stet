@@ -8,6 +8,9 @@ pub type Command =
   | raise(Int?)   // none if no number was given
   | ask(Person?)  // none if no known name was given
   | call
+  | number(Int)
+  | yes
+  | no
   | help
   | quit
 
@@ -24,12 +27,15 @@ pub fn parse(line: Str) -> Command? {
     ["call"] => :call
     ["help" | "?"] => :help
     ["quit" | "exit"] => :quit
+    ["yes" | "y" | "again"] => :yes
+    ["no" | "n"] => :no
+    [word] | ["corner", word] => :number(try parse_number(word))
     else => none
   }
 }
 
 // Takes digits or a word in lower case.
-pub fn parse_number(word: Str) -> Int? {
+fn parse_number(word: Str) -> Int? {
   word.to_int() else prose.number_words.find_where(number => number == word)
 }
 
@@ -52,4 +58,6 @@ expect parse("ask me") == :ask(:leader)
 expect parse("ask nobody") == :ask(none)
 expect parse("call") == :call
 expect parse("call royal") is none
+expect parse("corner six") == :number(6)
+expect parse("Y") == :yes
 expect parse("") is none

@@ -1,4 +1,5 @@
 // The conversation with the player: one line in, and some whole lines out. It uses no ports.
+import ./band { Corner, last_corner }
 import ./command { Command }
 import ./deal { Deal }
 import ./finale
@@ -7,9 +8,13 @@ import ./memories { Memories }
 import ./prose { paragraphs }
 import ./reckoning
 import ./street
-import ./walk { Refusal, Walk }
+import ./walk { Ending, Refusal, Walk }
 
-type Stage = walking | over
+type Stage =
+  | walking
+  | guessing(Ending)  // the call is made, and the player is asked for their own grief
+  | between_walks
+  | over
 
 pub type Game { number: u32, walk: Walk, memories: Memories, stage: Stage = :walking }
 
@@ -19,18 +24,44 @@ pub fn Game.new(number: u32) -> Game {
 
 pub fn Game.is_over(self) -> Bool { @stage is :over }
 
-pub fn Game.opening(self) -> Text { guide.introduction(@number) + @corner() + @prompt() }
+pub fn Game.opening(self) -> Text {
+  guide.title(@number) + guide.introduction() + @corner() + @prompt()
+}
 
 pub fn Game.answer(edit self, line: Str) -> Text {
   reply = match command.parse(line) {
-    some(command) => @obey(command) catch Refusal(refusal) { street.refused(refusal, @walk.round) }
-    none => paragraphs("The band didn't catch that.")
+    some(:help) => guide.help
+    some(:quit) => @leave()
+    some(command) => @obey(command)
+    none => not_understood()
   }
 
   "\n" + reply + @prompt()
 }
 
+// Someone who leaves just after the call still hears the reasons.
+pub fn Game.leave(edit self) -> Text {
+  unsaid = if @stage is :guessing(ending) { reckoning.tell(ending, @number) } else { "" }
+  @stage = :over
+  unsaid + guide.farewell
+}
+
+fn not_understood() -> Text { paragraphs("Nobody quite caught that.") }
+
 fn Game.obey(edit self, command: Command) -> Text {
+  match @stage {
+    :walking => @move(command) catch Refusal(refusal) { street.refused(refusal, @walk.round) }
+    :guessing(ending) => @guess(command, ending)
+    :between_walks => match command {
+      :yes => @walk_again()
+      :no => @leave()
+      else => not_understood()
+    }
+    :over => panic("nothing is read once the game is over")
+  }
+}
+
+fn Game.move(edit self, command: Command) -> Text {
   match command {
     :pass => {
       @walk.pass()
@@ -40,7 +71,7 @@ fn Game.obey(edit self, command: Command) -> Text {
       @walk.raise(blocks)
       street.raised(blocks) + @corner()
     }
-    :raise(none) => paragraphs(street.raise_range(@walk.round))
+    :raise(none) | :number(_) => paragraphs(street.raise_range(@walk.round))
     :ask(some(:musician(who))) => {
       need = @walk.challenge(who)
       street.truth(who, @walk.round, need) + @memories.tell(who)
@@ -49,15 +80,29 @@ fn Game.obey(edit self, command: Command) -> Text {
     :ask(none) => paragraphs("Ask whom? There's Cleo, Royal, Junie, Miss Odile and Desmond.")
     :call => {
       ending = @walk.call()
-      @stage = :over
-      finale.outcome(ending) + reckoning.tell(ending, @number)
+      @stage = :guessing(ending)
+      finale.outcome(ending) + reckoning.question()
     }
-    :help => guide.help
-    :quit => {
-      @stage = :over
-      guide.farewell
-    }
+    else => not_understood()
   }
+}
+
+fn Game.guess(edit self, command: Command, ending: Ending) -> Text {
+  reaction = match command {
+    :number(number) if Corner.of(number) is some(corner) => reckoning.judge(corner, ending.griefs)
+    :pass => ""
+    else => return not_understood()
+  }
+
+  @stage = :between_walks
+  reaction + reckoning.tell(ending, @number)
+}
+
+fn Game.walk_again(edit self) -> Text {
+  @number +%= 1  // After the last number, the walks start over.
+  @walk = Walk(Deal.numbered(@number))
+  @stage = :walking
+  guide.title(@number) + guide.another_walk() + @corner()
 }
 
 fn Game.corner(self) -> Text { street.corner(@walk, @number) }
@@ -65,6 +110,8 @@ fn Game.corner(self) -> Text { street.corner(@walk, @number) }
 fn Game.prompt(self) -> Text {
   match @stage {
     :walking => street.prompt(@walk)
+    :guessing(_) => "Name the corner, from 1 to {last_corner}, or pass.\n"
+    :between_walks => "Walk it again? Yes or no.\n"
     :over => ""
   }
 }

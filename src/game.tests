@@ -26,3 +26,33 @@ test "a slip or a refused move changes nothing" {
   )
   expect game == before
 }
+
+test "after the call, the player is asked for their own grief, and then hears the reasons" {
+  (guess, reaction) =
+    each(("5", "That's the one"), ("4", "longer"), ("six", "Sooner"), ("pass", ""))
+  var game = sample_game()
+  expect play(edit game, ["call"]).contains("at which corner you were ready?")
+  expect play(edit game, [each("11", "0", "fiv", "call")]).starts_with("Nobody quite caught that.")
+  answer = play(edit game, [guess])
+  expect answer.contains(reaction) and answer.contains("You were ready at corner 5")
+}
+
+test "someone who quits just after the call still hears the reasons" {
+  var game = sample_game()
+  expect play(edit game, ["call", "quit"]).contains("Royal was ready at corner 6")
+  expect game.is_over()
+}
+
+test "the next walk has fresh words and a fresh memory" {
+  var game = sample_game()
+  expect play(edit game, ["ask cleo", "call", "pass", "yes"]).contains("ask NAME (3 left)")
+  expect game.walk == Walk(Deal.numbered(1))
+  expect play(edit game, ["ask cleo"]).contains("when you quit")
+  _ = play(edit game, ["call", "pass", "no"])
+  expect game.is_over()
+}
+
+test "there's a walk after the last number" {
+  var game = Game(u32.max_value())
+  expect play(edit game, ["call", "pass", "yes"]).contains("walk 0 ")
+}

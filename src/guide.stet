@@ -3,8 +3,10 @@ import ./prose { heading, paragraphs }
 
 pub const farewell = "Mind how you go.\n"
 
-pub fn introduction(number: u32) -> Text {
-  heading("One More Slow Block: walk {number}") + paragraphs("""
+pub fn title(number: u32) -> Text { heading("One More Slow Block: walk {number}") }
+
+pub fn introduction() -> Text {
+  paragraphs("""
     Mr. Ambrose Guillory taught band in Treme for forty-one years, and everybody called him Prof.
     Today you lead the band behind his hearse, with his cornet in your hands. It falls to you to
     call the change from dirge to dance.
@@ -16,6 +18,13 @@ pub fn introduction(number: u32) -> Text {
     They all fib. Royal bids low out of pride, and polishes his horn when he does. Young Junie
     echoes whoever spoke last. Your cousin Cleo and Miss Odile, who has buried two husbands, may bid
     high to buy you time. Desmond drove in from Houston last night, and hates to hold anybody up.
+    """)
+}
+
+pub fn another_walk() -> Text {
+  paragraphs("""
+    It's a day you go back over. The same street, the same five people with the same habits. But
+    grief never falls the same way twice.
     """)
 }
 

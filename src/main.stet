@@ -2,7 +2,6 @@
 import cli
 import io
 import ./game { Game }
-import ./guide
 
 // A gentle bluffing game at a New Orleans jazz funeral. Type help once it has started.
 data Options {
@@ -15,7 +14,7 @@ fn play(number: u32) {
   var game = Game(number), input = io.stdin()
   io.write_stdout(game.opening())
   while not game.is_over() {
-    line = input.read_line() else return io.write_stdout(guide.farewell)
+    line = input.read_line() else return io.write_stdout("\n" + game.leave())
     io.write_stdout(game.answer(line.utf8_lossy()))
   }
 }

@@ -1,6 +1,7 @@
 // These tests run the real main on a simulated machine.
 import server/scenarios { becomes_true, run_command, start_command }
 import ./deal { Deal }
+import ./guide
 
 fn with_tool(scene: fn()) { scenarios.run(main, autostart: false, scene) }
 
@@ -29,7 +30,7 @@ test "bytes that aren't text are shrugged off, and the end of input ends the gam
   with_tool(() => {
     played = run_command("", input: [0xff, 0, '\n'])
     expect played.exit_code == 0
-    expect played.stdout.contains("didn't catch that")
+    expect played.stdout.contains("Nobody quite caught that")
     expect played.stdout.ends_with(guide.farewell)
   })
 }

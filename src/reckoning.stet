@@ -6,6 +6,25 @@ import ./walk { Ending, Round }
 
 data Lie { corner: Corner, said: Int, needed: Int }
 
+pub fn question() -> Text {
+  paragraphs("""
+    Afterward, at the repast, the whole band ends up at one table. Miss Odile puts a plate in front
+    of you. "And you, baby? Do you know at which corner you were ready?"
+    """)
+}
+
+pub fn judge(guess: Corner, griefs: Griefs) -> Text {
+  paragraphs(
+    if guess == griefs.leader {
+      "\"That's the one,\" she says. \"Took Ambrose until he was sixty to learn that.\""
+    } else if guess < griefs.leader {
+      "\"No, baby. You needed longer than that, and there's no shame in it.\""
+    } else {
+      "\"Sooner than that,\" she says. \"You're stronger than you let yourself know.\""
+    }
+  )
+}
+
 // The leader's bids are the raises.
 fn said_by(person: Person, round: Round) -> Int? {
   match person {
