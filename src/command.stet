@@ -11,6 +11,8 @@ pub type Command =
   | number(Int)
   | yes
   | no
+  | bids
+  | habits
   | help
   | quit
 
@@ -25,6 +27,8 @@ pub fn parse(line: Str) -> Command? {
     ["ask" | "challenge", "miss", name] | ["ask" | "challenge", name] => :ask(parse_person(name))
     ["ask" | "challenge", ..] => :ask(none)
     ["call"] => :call
+    ["bids"] => :bids
+    ["habits"] => :habits
     ["help" | "?"] => :help
     ["quit" | "exit"] => :quit
     ["yes" | "y" | "again"] => :yes

@@ -8,6 +8,7 @@ import ./memories { Memories }
 import ./prose { paragraphs }
 import ./reckoning
 import ./street
+import ./tally
 import ./walk { Ending, Refusal, Walk }
 
 type Stage =
@@ -30,6 +31,8 @@ pub fn Game.opening(self) -> Text {
 
 pub fn Game.answer(edit self, line: Str) -> Text {
   reply = match command.parse(line) {
+    some(:bids) => tally.table_of(@walk.rounds())
+    some(:habits) => guide.habits()
     some(:help) => guide.help
     some(:quit) => @leave()
     some(command) => @obey(command)

@@ -17,6 +17,13 @@ test "a quiet word earns the truth and a memory, and a refused one earns neither
     == "There's only time for one quiet word at a corner. Your move: pass, raise 5 (or more), call, or help."
 }
 
+test "looking back at the bids or the habits costs nothing" {
+  (line, expected) = each(("bids", "Cleo 6* Royal 5"), ("habits", "Junie repeats the last number"))
+  var game = sample_game()
+  expect play(edit game, [line]).contains(expected)
+  expect game == sample_game()
+}
+
 test "a slip or a refused move changes nothing" {
   var game = sample_game()
   _ = play(edit game, ["raise 5", "ask junie"])

@@ -18,6 +18,8 @@ pub fn introduction() -> Text {
     They all fib. Royal bids low out of pride, and polishes his horn when he does. Young Junie
     echoes whoever spoke last. Your cousin Cleo and Miss Odile, who has buried two husbands, may bid
     high to buy you time. Desmond drove in from Houston last night, and hates to hold anybody up.
+
+    Type 'help' for the moves, or 'habits' to recall just how each of them fibs.
     """)
 }
 
@@ -38,7 +40,35 @@ pub const help = """
               corner. It's still your move afterward.
     call      Change from dirge to dance, here. Too soon, and someone drops out.
               Too late, and the crowd has gone home.
+    bids      Look back over all the bids so far.
+    habits    Recall exactly how each of them fibs. Leave this alone if you'd
+              rather work it out.
     quit      Leave the game.
 
 
   """
+
+// This has to say exactly what band.stet does, since a careful player will count on it.
+pub fn habits() -> Text {
+  paragraphs("""
+    You've played beside these people for years. When you stop and think:
+
+    Cleo, if nobody ahead of her at a corner has asked for as much as you need, adds your blocks to
+    her own, and comes up to your shoulder. Otherwise she tells the truth.
+
+    Royal, if nobody ahead of him at a corner has asked for as much as he needs, takes two off, and
+    polishes his horn. Otherwise he tells the truth. Nobody bids less than none.
+
+    Junie repeats the last number spoken, even yours, and even from the corner before. When it's
+    less than he needs, he reaches for his handkerchief.
+
+    Miss Odile bids one more than you need, even when you need none, unless her own need is greater.
+    If your raise is enough for you, she tells the truth. Her face never tells you a thing.
+
+    Desmond tells the truth at the first corner, and then counts down two for each block. If your
+    raise is enough for him, he tells the truth.
+
+    What's left of your raise is the first bid at each corner, up to and including the one where it
+    runs out.
+    """)
+}

@@ -1,0 +1,35 @@
+// A table of all that the player has seen and heard, so that reading the band isn't a memory test.
+import ./band { Musician }
+import ./walk { Round }
+
+pub fn table_of(rounds: [Round]) -> Text {
+  var text = row("Corner", rounds.map(round => "{round.corner} "))
+  if rounds.any(round => round.promised is not none) {
+    text += row("You", rounds.map(round => if round.promised is some(blocks) {
+      "{blocks} "
+    } else {
+      ""
+    }))
+  }
+
+  for who in Musician.all {
+    text += row(who.called, rounds.map(round => {
+      bid = round.bid_of(who)
+      "{bid.blocks}{if bid.shows_tell { "*" } else { " " }}"
+    }))
+  }
+
+  text += "\n  * Cleo at your shoulder, Royal polishing, or Junie at his handkerchief.\n"
+  for round in rounds {
+    if round.truth is some(truth) {
+      text += "  At corner {round.corner}, {truth.who.called} truly needed {truth.need}.\n"
+    }
+  }
+
+  text + "\n"
+}
+
+fn row(label: Str, cells: [Text]) -> Text {
+  line = "  " + label.pad_end(10) + cells.map(cell => cell.pad_start(5)).join("")
+  "{line.trim_end()}\n"
+}
