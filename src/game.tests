@@ -1,3 +1,4 @@
+import ./band { Musician }
 import ./sample { walk_with }
 
 fn sample_game() -> Game { Game { ..Game(0), walk: walk_with() } }
@@ -62,4 +63,55 @@ test "the next walk has fresh words and a fresh memory" {
 test "there's a walk after the last number" {
   var game = Game(u32.max_value())
   expect play(edit game, ["call", "pass", "yes"]).contains("walk 0 ")
+}
+
+type Small = Int where -1 <= it <= 11
+
+type Typed =
+  | pass
+  | raise(Small)
+  | ask(Musician)
+  | call
+  | number(Small)
+  | yes
+  | bids
+  | habits
+  | other(Text)
+
+fn Typed.line(self) -> Text {
+  match self {
+    :pass => "pass"
+    :raise(blocks) => "raise {blocks}"
+    :ask(who) => "ask {who.called}"
+    :call => "call"
+    :number(corner) => "{corner}"
+    :yes => "yes"
+    :bids => "bids"
+    :habits => "habits"
+    :other(text) => text
+  }
+}
+
+fn is_tidy(text: Str) -> Bool {
+  text.ends_with("\n") and text.lines().all(line => line.size < 80 and line == line.trim_end())
+}
+
+test "whatever is typed, the answer is whole lines that fit the screen" (
+  number: u32,
+  typed: List<Typed>,
+) {
+  var game = Game(number)
+  expect is_tidy(game.opening())
+  for entry in typed {
+    if game.is_over() { return }
+    expect is_tidy(game.answer(entry.line()))
+  }
+}
+
+test "every corner of a walk to the gate fits the screen" (number: u32) {
+  var game = Game(number)
+  for _ in 1..last_corner { expect is_tidy(game.answer("pass")) }
+  for line in ["pass", "raise", "bids", "help", "call", "pass"] {
+    expect is_tidy(game.answer(line))
+  }
 }

@@ -2,6 +2,11 @@
 # Plays the built program, $PROGRAM. It runs in an empty folder.
 set -e
 
-printf 'ask cleo\ncall\n' | "$PROGRAM" --walk 7 > out
-grep -q 'You fall in beside Cleo' out
-grep -q -- '-- Too soon' out
+# The example in README.md.
+printf '%s\n' 'ask cleo' pass pass pass pass pass pass call 3 no | "$PROGRAM" --walk 7 > out
+grep -q -- '-- The whole street dances' out
+grep -q "That's the one" out
+
+# A line of ten million bytes is just another slip.
+{ head -c 10000000 /dev/zero | tr '\0' x; printf '\nquit\n'; } | "$PROGRAM" > out
+grep -q 'Nobody quite caught that' out
