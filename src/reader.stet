@@ -8,6 +8,7 @@ pub data Reading { ending: Ending, own_grief: Int }
 
 pub fn read_carefully(take deal: Deal) -> Reading {
   claim terminates
+  claim never panics
   claim succeeds and result.ending.verdict == :just_right
   claim succeeds and result.own_grief == old deal.griefs.leader
 
