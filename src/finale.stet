@@ -69,6 +69,6 @@ fn empty_street(blocks: Int) -> Text {
   """
     The band plays it beautifully, but the crowd has drifted home. {who_is_left} You were all ready
     {counted(blocks, "block")} ago. One small girl on a stoop dances the whole tune through, and
-    he'd have said that was a house.
+    he'd have said that was a full house.
     """
 }

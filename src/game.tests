@@ -15,7 +15,7 @@ test "a quiet word earns the truth and a memory, and a refused one earns neither
   answer = play(edit game, ["ask cleo"])
   expect answer.contains("\"Two, for me,\"") and answer.contains("shoelace")
   expect play(edit game, ["ask royal"])
-    == "There's only time for one quiet word at a corner. Your move: pass, raise 5 (or more), call, or help."
+    == "There's only time for one quiet word at a corner. Your move: pass, raise N (5 to 9), call, or help."
 }
 
 test "looking back at the bids or the habits costs nothing" {

@@ -88,10 +88,9 @@ pub fn prompt(walk: Walk) -> Text {
   round = walk.round
   var moves = List<Text>()
   if round.blocks_to_gate() > 0 { moves.push("pass") }
-  if round.smallest_raise() <= round.blocks_to_gate() {
-    moves.push("raise {round.smallest_raise()} (or more)")
-  }
-
+  (low, high) = (round.smallest_raise(), round.blocks_to_gate())
+  if low == high { moves.push("raise {low}") }
+  if low < high { moves.push("raise N ({low} to {high})") }
   if walk.words_left > 0 and round.truth is none { moves.push("ask NAME ({walk.words_left} left)") }
   if round.blocks_owed() == 0 { moves.push("call") }
   "Your move: {moves.join(", ")}, or help.\n"
@@ -123,10 +122,8 @@ pub fn raise_range(round: Round) -> Text {
       """
   }
 
-  """
-    A raise has to top the last bid and your own, and end by the gate. Here you can say anything
-    from 'raise {low}' to 'raise {high}'.
-    """
+  choice = if low == high { "only 'raise {low}'" } else { "'raise {low}', up to 'raise {high}'" }
+  "A raise has to top the last bid and your own, and end by the gate. Here you can say {choice}."
 }
 
 pub fn truth(who: Musician, round: Round, need: Int) -> Text {

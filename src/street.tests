@@ -15,12 +15,19 @@ test "a corner shows each bid in the order it was made" {
 
 test "the prompt offers only what's allowed" {
   var walk = walk_with()
-  expect prompt(walk) == "Your move: pass, raise 5 (or more), ask NAME (3 left), call, or help.\n"
+  expect prompt(walk) == "Your move: pass, raise N (5 to 9), ask NAME (3 left), call, or help.\n"
   walk.raise(9)
   _ = walk.challenge(:cleo)
   expect prompt(walk) == "Your move: pass, or help.\n"
   pass_until(edit walk, 10)
   expect prompt(walk) == "Your move: ask NAME (2 left), call, or help.\n"
+}
+
+test "when only one raise fits, it's offered alone" {
+  var walk = walk_with()
+  walk.raise(8)
+  expect prompt(walk) == "Your move: pass, raise 8, ask NAME (3 left), or help.\n"
+  expect raise_range(walk.round).ends_with("only 'raise 8'.")
 }
 
 test "a quiet word is answered with the true number" (who: Musician) {

@@ -95,7 +95,7 @@ def play_walk(screen, rng):
         if reading.right_corner(max) <= corner:
             break
         # Now and then, make a raise that can't overshoot.
-        offer = re.search(r"raise (\d+) \(", screen)
+        offer = re.search(r"raise (?:N \()?(\d+)", screen)
         safe = reading.right_corner(min) - corner
         if offer and int(offer[1]) <= safe and rng.random() < 0.5:
             screen = say(f"raise {rng.randint(int(offer[1]), safe)}")
