@@ -18,3 +18,17 @@
 5. Nobody tells me my own grief until the walk is over.
 6. Every lie is owned up to at the end, with its kind or proud reason.
 7. A slip of the keyboard, or a move that isn't allowed, costs me nothing.
+
+## Other rules
+
+- The street has ten corners. Each person is ready somewhere from the 2nd to the 8th, and the right
+  corner is never before the 4th. At the 10th you can't walk on.
+- The speaking order changes at each corner, but Cleo always opens the first.
+- Nobody overhears a quiet word, so it changes no later bid.
+- If several people aren't ready, the one who needs longest drops out, and in a tie it isn't you.
+- The crowd is seen leaving only after the right corner has gone by.
+- After the call, you're asked at which corner you were ready. Your answer doesn't change the ending.
+- A raise that isn't your true need counts as a lie, and gets its reason too.
+- Quitting after the call still tells the reasons. Quitting before it doesn't.
+- The next walk has the next number. Nothing is saved between runs.
+- Within a run, a musician tells all four of their memories before repeating one.
