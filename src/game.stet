@@ -5,7 +5,7 @@ import ./deal { Deal }
 import ./finale
 import ./guide
 import ./memories { Memories }
-import ./prose { paragraphs }
+import ./prose { paragraphs, wording_of }
 import ./reckoning
 import ./street
 import ./tally
@@ -20,7 +20,7 @@ type Stage =
 pub type Game { number: u32, walk: Walk, memories: Memories, stage: Stage = :walking }
 
 pub fn Game.new(number: u32) -> Game {
-  Game { number, walk: Walk(Deal.numbered(number)), memories: Memories(number) }
+  Game { number, walk: Walk(Deal.numbered(number)), memories: Memories(wording_of(number)) }
 }
 
 pub fn Game.is_over(self) -> Bool { @stage is :over }
@@ -108,11 +108,11 @@ fn Game.walk_again(edit self) -> Text {
   guide.title(@number) + guide.another_walk() + @corner()
 }
 
-fn Game.corner(self) -> Text { street.corner(@walk, @number) }
+fn Game.corner(self) -> Text { street.corner(@walk.view(), wording_of(@number)) }
 
 fn Game.prompt(self) -> Text {
   match @stage {
-    :walking => street.prompt(@walk)
+    :walking => street.prompt(@walk.view())
     :guessing(_) => "Name the corner, from 1 to {last_corner}, or pass.\n"
     :between_walks => "Walk it again? Yes or no.\n"
     :over => ""

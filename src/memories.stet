@@ -1,11 +1,11 @@
 // The small memories of Prof that a quiet word earns.
 import ./band { Musician }
-import ./prose { paragraphs }
+import ./prose { Wording, paragraphs }
 
 // Each musician goes through all of their memories before telling one again.
 pub type Memories { next: [Size; 5] }
 
-pub fn Memories.new(start: Size) -> Memories { Memories { next: [start; 5] } }
+pub fn Memories.new(start: Wording) -> Memories { Memories { next: [start; 5] } }
 
 pub fn Memories.tell(edit self, who: Musician) -> Text {
   stories = stories_of(who).split_text("\n\n")

@@ -1,4 +1,4 @@
-test "a musician tells all four memories before repeating one" (who: Musician, start: u32) {
+test "a musician tells all four memories before repeating one" (who: Musician, start: Wording) {
   var memories = Memories(start), told = List<Text>()
   for _ in 0..5 { told.push(memories.tell(who)) }
   expect Set.of(told).size == 4

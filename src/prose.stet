@@ -8,6 +8,15 @@ pub const number_words: List<Text> = [
   "twelve", "thirteen", "fourteen", "fifteen", "sixteen", "seventeen", "eighteen", "nineteen",
 ]
 
+// Picks among the ways of saying a thing. It's all that's told of a walk's number to the code that
+// describes the walk, since the whole number would give away the deal.
+pub type Wording = Int where 0 <= it < wordings
+
+// Every list of gestures or memories has a size that divides this, so none is favored.
+pub const wordings = 40
+
+pub fn wording_of(number: u32) -> Wording { Int(number) % wordings }
+
 // Refills each paragraph of the text, and puts a blank line after it.
 pub fn paragraphs(text: Str) -> Text {
   text.split_text("\n\n").map(paragraph => hanging("", paragraph) + "\n").join("")

@@ -1,5 +1,5 @@
-// A walk that's simple enough to work out by hand.
-import ./band { Musician }
+// Walks for tests: one that's simple enough to work out by hand, and generated ones.
+import ./band { Musician, Need }
 import ./deal { Deal, Grief, Griefs }
 import ./walk { Walk }
 
@@ -18,4 +18,22 @@ pub fn walk_with(
 
 pub fn pass_until(edit walk: Walk, corner: Int) {
   while walk.round.corner < corner { walk.pass() }
+}
+
+pub type Step = pass | raise(Need) | ask(Musician)
+
+// Takes those of the steps that are allowed.
+pub fn walk_after(deal: Deal, steps: [Step]) -> Walk {
+  var walk = Walk(deal)
+  for step in steps {
+    match step {
+      :pass => walk.pass() catch _ {}
+      :raise(blocks) => walk.raise(blocks) catch _ {}
+      :ask(who) => {
+        _ = walk.challenge(who) catch _ { continue }
+      }
+    }
+  }
+
+  walk
 }

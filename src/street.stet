@@ -1,8 +1,8 @@
-// Describes a walk in progress.
+// Describes a walk in progress, from no more than the leader can see.
 import ./band { Musician, last_corner }
 import ./gestures
-import ./prose { capitalized, counted, hanging, heading, paragraphs }
-import ./walk { Refusal, Round, Walk }
+import ./prose { Wording, capitalized, counted, hanging, heading, paragraphs }
+import ./walk { Refusal, Round, View }
 
 data Place { name: Text, sight: Text }
 
@@ -52,11 +52,10 @@ const route: [Place; last_corner] = [
 
 pub fn place_name(round: Round) -> Str { route[round.corner - 1].name }
 
-// `number` is the walk's, which only varies the wording.
-pub fn corner(walk: Walk, number: u32) -> Text {
-  round = walk.round
+pub fn corner(view: View, wording: Wording) -> Text {
+  round = view.round
   var sight = copy route[round.corner - 1].sight
-  if walk.is_crowd_leaving() { sight += " Behind you, people have begun to slip away home." }
+  if view.is_crowd_leaving { sight += " Behind you, people have begun to slip away home." }
 
   var text =
     heading("Corner {round.corner} of {last_corner}: {place_name(round)}") + paragraphs(sight)
@@ -72,7 +71,7 @@ pub fn corner(walk: Walk, number: u32) -> Text {
 
   for who in round.order {
     bid = round.bid_of(who)
-    gesture = gestures.describe(who, bid, Int(number) + round.corner)
+    gesture = gestures.describe(who, bid, wording + round.corner)
     text += bid_line("{who.called}, {who.instrument}", bid.blocks, gesture)
   }
 
@@ -84,14 +83,14 @@ fn bid_line(speaker: Str, blocks: Int, gesture: Str) -> Text {
 }
 
 // Offers just the moves that are allowed.
-pub fn prompt(walk: Walk) -> Text {
-  round = walk.round
+pub fn prompt(view: View) -> Text {
+  round = view.round
   var moves = List<Text>()
   if round.blocks_to_gate() > 0 { moves.push("pass") }
   (low, high) = (round.smallest_raise(), round.blocks_to_gate())
   if low == high { moves.push("raise {low}") }
   if low < high { moves.push("raise N ({low} to {high})") }
-  if walk.words_left > 0 and round.truth is none { moves.push("ask NAME ({walk.words_left} left)") }
+  if view.words_left > 0 and round.truth is none { moves.push("ask NAME ({view.words_left} left)") }
   if round.blocks_owed() == 0 { moves.push("call") }
   "Your move: {moves.join(", ")}, or help.\n"
 }

@@ -1,9 +1,10 @@
-import ./sample { pass_until, walk_with }
+import ./deal { Deal }
+import ./sample { Step, pass_until, walk_after, walk_with }
 
 test "a corner shows each bid in the order it was made" {
   var walk = walk_with()
   walk.raise(5)
-  expect corner(walk, 0).lines()[5..11] == [
+  expect corner(walk.view(), 0).lines()[5..11] == [
     "  You, cornet           4  Your raise still stands.",
     "  Cleo, trombone        1  She works her slide out and back.",
     "  Royal, tuba           4  He touches his cap to a lady in a doorway.",
@@ -15,22 +16,55 @@ test "a corner shows each bid in the order it was made" {
 
 test "the prompt offers only what's allowed" {
   var walk = walk_with()
-  expect prompt(walk) == "Your move: pass, raise N (5 to 9), ask NAME (3 left), call, or help.\n"
+  expect prompt(walk.view())
+    == "Your move: pass, raise N (5 to 9), ask NAME (3 left), call, or help.\n"
   walk.raise(9)
   _ = walk.challenge(:cleo)
-  expect prompt(walk) == "Your move: pass, or help.\n"
+  expect prompt(walk.view()) == "Your move: pass, or help.\n"
   pass_until(edit walk, 10)
-  expect prompt(walk) == "Your move: ask NAME (2 left), call, or help.\n"
+  expect prompt(walk.view()) == "Your move: ask NAME (2 left), call, or help.\n"
 }
 
 test "when only one raise fits, it's offered alone" {
   var walk = walk_with()
   walk.raise(8)
-  expect prompt(walk) == "Your move: pass, raise 8, ask NAME (3 left), or help.\n"
+  expect prompt(walk.view()) == "Your move: pass, raise 8, ask NAME (3 left), or help.\n"
   expect raise_range(walk.round).ends_with("only 'raise 8'.")
 }
 
 test "a quiet word is answered with the true number" (who: Musician) {
   expect truth(who, walk_with().round, 3).contains("\"Three,")
   expect truth(:desmond, walk_with().round, 4).contains("\"Four, same as I said.\"")
+}
+
+// Nothing else may be said here, since a hint at the leader's grief could hide in it.
+test "a corner shows the place, the crowd and each bid with its gesture, and nothing more" (
+  deal: Deal,
+  steps: List<Step>,
+  wording: Wording,
+) {
+  view = walk_after(deal, steps).view()
+  round = view.round
+  place = route[round.corner - 1]
+  var expected = "Corner {round.corner} of 10: {place.name} {place.sight}"
+  if view.is_crowd_leaving {
+    expected += " Behind you, people have begun to slip away home."
+  }
+
+  if round.promised == 0 {
+    expected += " You, cornet 0 You have walked what you asked for."
+  }
+
+  if round.blocks_owed() > 0 {
+    expected += " You, cornet {round.blocks_owed()} Your raise still stands."
+  }
+
+  for who in round.order {
+    bid = round.bids[Int(who)]
+    gesture = gestures.describe(who, bid, wording + round.corner)
+    expected += " {who.called}, {who.instrument} {bid.blocks} {gesture}"
+  }
+
+  expect corner(view, wording).words().filter(word => not word.starts_with("--")).join(" ")
+    == expected
 }

@@ -1,5 +1,5 @@
-// The rules of one walk. The griefs are private to this module until the leader makes the call, so
-// the code that describes a walk in progress has no way to give them away.
+// The rules of one walk. Whoever holds a Walk can learn its griefs by trying the call, so code that
+// mustn't know them is given only a View or the rounds.
 import ./band { Bid, Blocks, Corner, Musician, Need, Situation, last_corner }
 import ./deal { Deal, Griefs, Order, Person }
 
@@ -33,6 +33,9 @@ pub fn Round.blocks_to_gate(self) -> Need { last_corner - @corner }
 fn Round.words_spent(self) -> Int {
   if @truth is none { 0 } else { 1 }
 }
+
+// All that the leader can see at a corner.
+pub data View { round: Round, words_left: Size, is_crowd_leaving: Bool }
 
 pub type Walk {
   deal: Deal,
@@ -177,8 +180,14 @@ pub fn Walk.challenge(edit self, who: Musician) -> Need {
   need
 }
 
-// This only shows once the right corner has gone by, so it's no help in finding it.
-pub fn Walk.is_crowd_leaving(self) -> Bool { @round.corner > @deal.griefs.right_corner() }
+pub fn Walk.view(self) -> View {
+  // The crowd only leaves once the right corner has gone by, so it's no help in finding it.
+  claim result.is_crowd_leaving == is_everyone_ready(@griefs(), @round.corner - 1)
+  claim result.round == @round and result.words_left == @words_left
+
+  is_crowd_leaving = @round.corner > @deal.griefs.right_corner()
+  View { round: @round, words_left: @words_left, is_crowd_leaving }
+}
 
 spec fn is_everyone_ready(griefs: Griefs, corner: Int) -> Bool {
   griefs.leader <= corner and every grief in griefs.musicians { grief <= corner }

@@ -42,9 +42,9 @@ test "the leader's own grief counts" {
 test "the crowd stays until the right corner has gone by" {
   var walk = walk_with()
   pass_until(edit walk, 6)
-  expect not walk.is_crowd_leaving()
+  expect not walk.view().is_crowd_leaving
   walk.pass()
-  expect walk.is_crowd_leaving()
+  expect walk.view().is_crowd_leaving
 }
 
 test "there's no walking past the gate" {
