@@ -2,6 +2,7 @@
 // mustn't know them is given only a View or the rounds.
 import ./band { Bid, Blocks, Corner, Musician, Need, Situation, last_corner }
 import ./deal { Deal, Griefs, Order, Person }
+import ./habits
 
 pub const quiet_words = 3
 
@@ -49,6 +50,27 @@ pub type Walk {
   claim is_readable(@round.bids, @deal.griefs, @round.corner)
   // No promise can leave the leader stuck at the gate, unable to walk on or to call.
   claim @round.blocks_owed() <= @round.blocks_to_gate()
+  // There's a round for each corner so far, and in every one the band kept to its habits.
+  claim @round.corner == @earlier.size + 1 and @round.raised is none
+  claim follows(@round, @earlier.last(), @deal.griefs)
+  claim every at, round in @earlier {
+    round.corner == at + 1 and follows(round, @earlier.get(at - 1), @deal.griefs)
+  }
+
+// Whether this is a true account of the corner after `before`, which is none for the first.
+spec fn follows(round: Round, before: Round?, griefs: Griefs) -> Bool {
+  opaque
+  (owed, carried_over) = match before {
+    some(last) => (last.raised else last.promised else 0, last.bids[Int(last.order[4])].blocks)
+    none => (0, 0)
+  }
+
+  (round.promised else -1) == owed - 1
+    and habits.are_kept(round, griefs, carried_over)
+    and if round.truth is some(truth) {
+      truth.need == max(griefs.musicians[Int(truth.who)] - round.corner, 0)
+    }
+}
 
 // The signs in one corner's bids that a careful reader can always count on.
 spec fn is_readable(bids: [Bid; 5], griefs: Griefs, corner: Corner) -> Bool {
@@ -92,12 +114,25 @@ pub fn Walk.new(take deal: Deal) -> Walk {
 fn hear_bids(deal: Deal, corner: Corner, promised: Need?, last_said: Blocks) -> Round {
   proved require corner > 1 or promised is none
   claim is_readable(result.bids, deal.griefs, corner)
+  claim habits.are_kept(result, deal.griefs, last_said)
   claim result == Round { corner, promised, order: deal.orders[corner - 1], bids: result.bids }
 
   order = deal.orders[corner - 1]
   var bids = [Bid { blocks: 0 }; 5], highest: Blocks = promised else 0
   var last: Blocks = promised else last_said
+  prove every i in 0..5 {
+    every j in 0..i { order[i] != order[j] }
+  }
+
   for turn, who in order {
+    spec so_far = Round { corner, promised, order, bids }
+
+    invariant every i in 0..turn { habits.is_kept(so_far, i, deal.griefs, last_said) }
+    invariant last == habits.last_spoken(so_far, turn, last_said)
+    invariant every blocks: Need {
+      (highest < blocks) == habits.has_nobody_asked(so_far, turn, blocks)
+    }
+
     invariant every i in 0..turn {
       gives_sign(order[i], bids[Int(order[i])], deal.griefs, corner)
     }
@@ -127,7 +162,12 @@ pub fn Walk.rounds(self) -> List<Round> { @earlier + [@round] }
 pub fn Walk.pass(edit self) {
   claim fails == (old @round.corner == last_corner)
   claim if fails { identical(self, old self) } else { @round.corner == old @round.corner + 1 }
-  claim @deal == old @deal
+  claim if succeeds { @earlier == old @earlier + [old @round] }
+  claim if succeeds {
+    @round.truth is none and @round.blocks_owed() == max(old @round.blocks_owed() - 1, 0)
+  }
+
+  claim @words_left == old @words_left and @deal == old @deal
 
   if @round.corner == last_corner { fail Refusal.at_the_gate }
   @walk_on(none)
@@ -142,7 +182,11 @@ pub fn Walk.raise(edit self, blocks: Int) {
     @round.corner == old @round.corner + 1 and @round.blocks_owed() == blocks - 1
   }
 
-  claim @deal == old @deal
+  claim if succeeds {
+    @earlier == old @earlier + [Round { ..old @round, raised: blocks }] and @round.truth is none
+  }
+
+  claim @words_left == old @words_left and @deal == old @deal
 
   if blocks < @round.smallest_raise() { fail Refusal.raise_too_small }
   if blocks > @round.blocks_to_gate() { fail Refusal.raise_past_the_gate }
@@ -151,6 +195,10 @@ pub fn Walk.raise(edit self, blocks: Int) {
 
 fn Walk.walk_on(edit self, raised: Need?) {
   proved require @round.corner < last_corner and (raised else 0) <= @round.blocks_to_gate()
+  claim @earlier == old @earlier + [Round { ..old @round, raised }]
+  claim @round.corner == old @round.corner + 1 and @round.truth is none
+  claim (@round.promised else -1) == (raised else old @round.blocks_owed()) - 1
+  claim @words_left == old @words_left and @deal == old @deal
 
   // A promise still stands, as a bid of none, at the corner where it runs out.
   owed = raised else @round.blocks_owed()
@@ -167,6 +215,7 @@ pub fn Walk.challenge(edit self, who: Musician) -> Need {
   } else {
     result == max(@griefs().musicians[Int(who)] - @round.corner, 0)
       and @words_left == old @words_left - 1
+      and @earlier == old @earlier
       and @round == Round { ..old @round, truth: Truth { who, need: result } }
   }
 

@@ -1,0 +1,56 @@
+// Each musician's habit, in the words of the `habits` page. Only proofs use this. It's kept apart
+// from band.stet on purpose, so that one slip can't change both.
+import ./band { Bid }
+import ./deal { Griefs }
+import ./walk { Round }
+
+// `carried_over` is the last bid of the corner before.
+pub spec fn are_kept(round: Round, griefs: Griefs, carried_over: Int) -> Bool {
+  every turn in 0..5 { is_kept(round, turn, griefs, carried_over) }
+}
+
+// Whether the musician who speaks at this turn bids, and shows a tell, just as the page says.
+pub spec fn is_kept(round: Round, turn: Turn, griefs: Griefs, carried_over: Int) -> Bool {
+  who = round.order[turn]
+  bid = round.bids[Int(who)]
+  need = max(griefs.musicians[Int(who)] - round.corner, 0)
+  yours = max(griefs.leader - round.corner, 0)
+  match who {
+    :cleo if has_nobody_asked(round, turn, yours) => bid.blocks == need + yours and bid.shows_tell
+    :royal if has_nobody_asked(round, turn, need) =>
+      bid.blocks == max(need - 2, 0) and bid.shows_tell
+    :junie => {
+      last = last_spoken(round, turn, carried_over)
+      bid.blocks == last and bid.shows_tell == (last < need)
+    }
+    :odile if not is_raise_enough(round, yours) => is_plain(bid, max(need, yours + 1))
+    :desmond if not is_raise_enough(round, need) => {
+      at_first = griefs.musicians[Int(who)] - 1
+      is_plain(bid, max(at_first - 2 * (round.corner - 1), 0))
+    }
+    else => is_plain(bid, need)
+  }
+}
+
+type Turn = Int where 0 <= it < 5
+
+spec fn is_plain(bid: Bid, blocks: Int) -> Bool { bid.blocks == blocks and not bid.shows_tell }
+
+// Whether nobody ahead of this turn, counting the leader, has asked for that many blocks.
+pub spec fn has_nobody_asked(round: Round, turn: Int, blocks: Int) -> Bool {
+  (round.promised else 0) < blocks and every ahead in 0..5 {
+    ahead >= turn or round.bids[Int(round.order[ahead])].blocks < blocks
+  }
+}
+
+pub spec fn last_spoken(round: Round, turn: Int, carried_over: Int) -> Int {
+  if 1 <= turn <= 5 {
+    round.bids[Int(round.order[turn - 1])].blocks
+  } else {
+    round.promised else carried_over
+  }
+}
+
+spec fn is_raise_enough(round: Round, need: Int) -> Bool {
+  round.promised is some(promised) and promised >= need
+}
