@@ -1,38 +1,35 @@
-// One careful way to read the band. The game never runs it. It's here to show that every walk can
-// be read, and since the griefs are private to the walk, it knows only what a player would.
-import ./band { Bid, last_corner }
-import ./deal { Deal }
-import ./walk { Ending, Walk }
+// One careful way to read the band. The game never runs it. It's given only the rounds, which hold
+// what a player has seen and heard, and careful_walk.stet proves that it always wins.
+import ./band { Musician }
+import ./walk { Round }
 
-pub data Reading { ending: Ending, own_grief: Int }
+pub type Move = ask(Musician) | pass | call
 
-pub fn read_carefully(take deal: Deal) -> Reading {
-  claim terminates
-  claim never panics
-  claim succeeds and result.ending.verdict == :just_right
-  claim succeeds and result.own_grief == old deal.griefs.leader
+// Who gets the quiet word at each of the first three corners.
+pub const asked: [Musician; 3] = [:cleo, :odile, :junie]
 
-  var walk = Walk(deal)
-
-  // At the first corner, Desmond is still telling the truth, and Cleo is carrying the leader.
-  desmond = 1 + walk.round.bid_of(:desmond).blocks
-  cleo_need = walk.challenge(:cleo)
-  own_grief = 1 + walk.round.bid_of(:cleo).blocks - cleo_need
-
-  walk.pass()
-  odile = 2 + walk.challenge(:odile)
-  walk.pass()
-  junie = 3 + walk.challenge(:junie)
-
-  // That leaves Royal, whose horn gives him away for nothing.
-  others_ready = max(max(max(desmond, 1 + cleo_need), max(odile, junie)), own_grief)
-  while walk.round.corner < others_ready or not is_royal_ready(walk.round.bid_of(:royal)) {
-    decreases last_corner - walk.round.corner
-
-    walk.pass()
+pub fn next_move(earlier: [Round], now: Round) -> Move {
+  if earlier.size < asked.size {
+    return if now.truth is none { :ask(asked[earlier.size]) } else { :pass }
   }
 
-  Reading { ending: walk.call(), own_grief }
+  // At the first corner, Desmond is still telling the truth.
+  desmond = 1 + earlier[0].bid_of(:desmond).blocks
+  cleo = 1 + true_need(earlier[0])
+  odile = 2 + true_need(earlier[1])
+  junie = 3 + true_need(earlier[2])
+  others_ready = max(max(max(desmond, cleo), max(odile, junie)), own_grief(earlier[0]))
+
+  // That leaves Royal, whose horn gives him away for nothing.
+  royal = now.bid_of(:royal)
+  if now.corner >= others_ready and royal.blocks == 0 and not royal.shows_tell {
+    :call
+  } else {
+    :pass
+  }
 }
 
-fn is_royal_ready(bid: Bid) -> Bool { bid.blocks == 0 and not bid.shows_tell }
+// At the first corner, Cleo is carrying the leader.
+pub fn own_grief(first: Round) -> Int { 1 + first.bid_of(:cleo).blocks - true_need(first) }
+
+fn true_need(round: Round) -> Int { round.truth?.need else panic("a quiet word was spent here") }

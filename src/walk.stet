@@ -41,7 +41,7 @@ pub data View { round: Round, words_left: Size, is_crowd_leaving: Bool }
 pub type Walk {
   deal: Deal,
   pub readonly round: Round,
-  earlier: List<Round> = [],
+  pub readonly earlier: List<Round> = [],
   pub readonly words_left: Size = quiet_words,
 }
   // Every truth was paid for with a quiet word.
@@ -56,6 +56,7 @@ pub type Walk {
   claim every at, round in @earlier {
     round.corner == at + 1 and follows(round, @earlier.get(at - 1), @deal.griefs)
   }
+  claim @earlier.is_empty() or is_readable(@earlier[0].bids, @deal.griefs, 1)
 
 // Whether this is a true account of the corner after `before`, which is none for the first.
 spec fn follows(round: Round, before: Round?, griefs: Griefs) -> Bool {
@@ -203,8 +204,21 @@ fn Walk.walk_on(edit self, raised: Need?) {
   // A promise still stands, as a bid of none, at the corner where it runs out.
   owed = raised else @round.blocks_owed()
   promised: Need? = if owed > 0 { owed - 1 } else { none }
+  proof raise_changes_nothing_said(@round, raised, @earlier.last(), @deal.griefs)
+  spec before = @earlier
   @earlier.push(Round { ..@round, raised })
+  prove every at in 0..before.size {
+    @earlier[at] == before[at] and @earlier.get(at - 1) == before.get(at - 1)
+  }
+
+  prove @earlier.get(before.size - 1) == before.last()
+  prove every at, round in @earlier { follows(round, @earlier.get(at - 1), @deal.griefs) }
   @round = hear_bids(@deal, @round.corner + 1, promised, @round.last_bid())
+}
+
+proof fn raise_changes_nothing_said(round: Round, raised: Need?, before: Round?, griefs: Griefs) {
+  require follows(round, before, griefs)
+  claim follows(Round { ..round, raised }, before, griefs)
 }
 
 // Spends a quiet word on one musician's bid. Nobody else hears, so no later bid changes.
@@ -249,6 +263,10 @@ pub fn Walk.call(self) -> Ending {
   claim if succeeds {
     (result.verdict is :too_soon(_)) == not is_everyone_ready(@griefs(), corner)
       and (result.verdict is :too_late(_)) == is_everyone_ready(@griefs(), corner - 1)
+  }
+
+  claim if succeeds {
+    result.griefs == @griefs() and result.rounds == @earlier + [@round]
   }
 
   // Nobody who was ready drops out.

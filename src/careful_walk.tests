@@ -2,9 +2,9 @@ import ./walk { Round }
 
 test "careful reading wins any numbered walk" (number: u32) {
   deal = Deal.numbered(number)
-  reading = read_carefully(deal)
-  expect reading.ending.verdict == :just_right
-  expect reading.own_grief == deal.griefs.leader
+  ending = read_carefully(deal)
+  expect ending.verdict == :just_right
+  expect own_grief(ending.rounds[0]) == deal.griefs.leader
 }
 
 // Plays 500 walks with only passes, calling as soon as the rule says to.

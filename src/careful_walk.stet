@@ -1,0 +1,51 @@
+// The proof that every walk can be read. This code knows the deal, so its claims hold it to making
+// just the moves that the reader chooses.
+import ./band { last_corner }
+import ./deal { Deal }
+import ./reader { asked, next_move, own_grief }
+import ./walk { Ending, Walk }
+
+pub fn read_carefully(deal: Deal) -> Ending {
+  claim terminates
+  claim never panics
+  claim succeeds and result.verdict == :just_right and result.griefs == deal.griefs
+  claim succeeds and own_grief(result.rounds[0]) == deal.griefs.leader
+
+  claim before Walk.challenge(walk, who) { next_move(walk.earlier, walk.round) == :ask(who) }
+  claim before Walk.pass(walk) { next_move(walk.earlier, walk.round) == :pass }
+  claim before Walk.call(walk) { next_move(walk.earlier, walk.round) == :call }
+  claim Walk.raise never called
+  claim succeeds and last Walk.call returned ending and identical(result, ending)
+
+  var walk = Walk(deal)
+  loop {
+    invariant walk.griefs() == deal.griefs and is_on_course(walk)
+    decreases last_corner - walk.round.corner + walk.words_left
+
+    proof calls_at_the_right_corner(walk)
+    match next_move(walk.earlier, walk.round) {
+      :ask(who) => { _ = walk.challenge(who) }
+      :pass => walk.pass()
+      :call => return walk.call()
+    }
+  }
+}
+
+// The quiet words have gone as planned, nothing is promised, and the right corner hasn't gone by.
+spec fn is_on_course(walk: Walk) -> Bool {
+  spent = min(walk.earlier.size + if walk.round.truth is none { 0 } else { 1 }, 3)
+  walk.words_left == 3 - spent
+    and (every at in 0..min(walk.earlier.size, 3) { walk.earlier[at].truth?.who == asked[at] })
+    and (walk.round.truth is none
+      or walk.earlier.size < 3 and walk.round.truth?.who == asked[walk.earlier.size])
+    and walk.round.blocks_owed() == 0
+    and 4 <= walk.griefs().right_corner()
+    and walk.round.corner <= walk.griefs().right_corner()
+}
+
+proof fn calls_at_the_right_corner(walk: Walk) {
+  require is_on_course(walk)
+  claim (next_move(walk.earlier, walk.round) == :call)
+    == (walk.round.corner == walk.griefs().right_corner())
+  claim if walk.earlier.size > 0 { own_grief(walk.earlier[0]) == walk.griefs().leader }
+}
