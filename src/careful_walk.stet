@@ -48,4 +48,16 @@ proof fn calls_at_the_right_corner(walk: Walk) {
   claim (next_move(walk.earlier, walk.round) == :call)
     == (walk.round.corner == walk.griefs().right_corner())
   claim if walk.earlier.size > 0 { own_grief(walk.earlier[0]) == walk.griefs().leader }
+
+  if walk.earlier.size > 0 {
+    // Cleo's bid at the first corner is her need and the leader's together.
+    prove walk.earlier[0].truth?.need == walk.griefs().of(:musician(:cleo)) - 1
+  }
+
+  if walk.earlier.size >= 3 {
+    // The other quiet words get the truth too, and Desmond began with it.
+    prove walk.earlier[1].truth?.need == walk.griefs().of(:musician(:odile)) - 2
+    prove walk.earlier[2].truth?.need == max(walk.griefs().of(:musician(:junie)) - 3, 0)
+    prove walk.earlier[0].bid_of(:desmond).blocks == walk.griefs().of(:musician(:desmond)) - 1
+  }
 }

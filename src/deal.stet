@@ -34,10 +34,12 @@ pub fn Griefs.need(self, person: Person, corner: Corner) -> Need { max(@of(perso
 // Whoever needs the longest. In a tie, a musician comes before the leader.
 pub fn Griefs.deepest(self) -> Person {
   claim every person: Person { @of(person) <= @of(result) }
+  claim (result is :leader) == every grief in @musicians { grief < @leader }
 
   var deepest = Person.leader
   for at, who in Musician.all {
     invariant @leader <= @of(deepest) and every i in 0..at { @musicians[i] <= @of(deepest) }
+    invariant (deepest is :leader) == every i in 0..at { @musicians[i] < @leader }
 
     if @of(:musician(who)) >= @of(deepest) { deepest = :musician(who) }
   }
@@ -45,7 +47,12 @@ pub fn Griefs.deepest(self) -> Person {
   deepest
 }
 
-pub fn Griefs.right_corner(self) -> Grief { @of(@deepest()) }
+pub fn Griefs.right_corner(self) -> Grief {
+  claim @leader <= result and every grief in @musicians { grief <= result }
+  claim @leader == result or @musicians.has(result)
+
+  @of(@deepest())
+}
 
 // The same number always gives the same walk.
 pub fn Deal.numbered(number: u32) -> Deal {

@@ -1,5 +1,5 @@
 import ./band { Musician }
-import ./sample { walk_with }
+import ./sample { unwrapped, walk_with }
 
 fn sample_game() -> Game { Game { ..Game(0), walk: walk_with() } }
 
@@ -7,7 +7,7 @@ fn sample_game() -> Game { Game { ..Game(0), walk: walk_with() } }
 fn play(edit game: Game, lines: [Str]) -> Text {
   var answer = ""
   for line in lines { answer = game.answer(line) }
-  answer.words().list().join(" ")
+  unwrapped(answer)
 }
 
 test "a quiet word earns the truth and a memory, and a refused one earns neither" {

@@ -37,3 +37,6 @@ pub fn walk_after(deal: Deal, steps: [Step]) -> Walk {
 
   walk
 }
+
+// The words of a text, with one space between each, however it was laid out.
+pub fn unwrapped(text: Str) -> Text { text.words().list().join(" ") }

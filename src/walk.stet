@@ -272,6 +272,18 @@ pub fn Walk.call(self) -> Ending {
   // Nobody who was ready drops out.
   claim if succeeds and result.verdict is :too_soon(person) { @griefs().of(person) > corner }
 
+  // It's whoever needs longest, and in a tie it isn't the leader.
+  claim if succeeds and result.verdict is :too_soon(person) {
+    is_everyone_ready(@griefs(), @griefs().of(person))
+      and (person is :leader) == every grief in @griefs().musicians { grief < @griefs().leader }
+  }
+
+  // A late call is told how far back the first corner was where everyone was ready.
+  claim if succeeds and result.verdict is :too_late(blocks) {
+    is_everyone_ready(@griefs(), corner - blocks)
+      and not is_everyone_ready(@griefs(), corner - blocks - 1)
+  }
+
   if @round.blocks_owed() > 0 { fail Refusal.blocks_owed }
   griefs = @deal.griefs
   overshoot = @round.corner - griefs.right_corner()

@@ -1,0 +1,62 @@
+import ./band { Musician }
+import ./sample { pass_until, unwrapped, walk_with }
+import ./walk { Walk }
+
+// The heading, and the scene that follows the call itself.
+fn called_at(take walk: Walk, corner: Int) -> (Text, Text) {
+  pass_until(edit walk, corner)
+  parts = outcome(walk.call()).split_text("\n\n")
+  (parts[0].trim_chars("-").trim(), unwrapped(parts[2..].join(" ")))
+}
+
+test "when one musician isn't ready, the scene is theirs and names nobody else" {
+  (walk, late, scene) = each(
+    (walk_with(cleo: 8), Musician.cleo, "with the trombone across her knees"),
+    (walk_with(royal: 8), Musician.royal, "the bottom falls out"),
+    (walk_with(junie: 8), Musician.junie, "unhooks the drum"),
+    (walk_with(odile: 8), Musician.odile, "doesn't raise her clarinet"),
+    (walk_with(desmond: 8), Musician.desmond, "comes around to the sax"),
+  )
+
+  (title, text) = called_at(walk, 7)
+  expect title == "Too soon"
+  expect text.contains(scene)
+  expect Musician.all.filter(who => text.contains(who.called)) == [late]
+}
+
+test "when only you aren't ready, it's you who drops out" {
+  (title, text) = called_at(walk_with(leader: 8), 7)
+  expect title == "Too soon"
+  expect text.starts_with("The band leaps, and you don't.")
+  expect not Musician.all.any(who => text.contains(who.called))
+}
+
+test "whoever needs longest drops out, and in a tie it isn't you" {
+  expect called_at(walk_with(), 1).1.contains("Royal")
+  expect called_at(walk_with(leader: 6), 1).1.contains("Royal")
+  expect called_at(walk_with(leader: 7), 1).1.contains("and you don't")
+}
+
+test "a late call says how long ago everyone was ready" {
+  (corner, ago) = each(
+    (5, "one block"),
+    (6, "two blocks"),
+    (7, "three blocks"),
+    (8, "four blocks"),
+    (9, "five blocks"),
+    (10, "six blocks"),
+  )
+
+  (title, text) = called_at(walk_with(leader: 4, royal: 3, desmond: 2), corner)
+  expect title == "Too late"
+  expect text.contains("the crowd has drifted home")
+  expect text.contains("You were all ready {ago} ago.")
+  expect text.contains("the last umbrellas") == (corner == 5)
+}
+
+test "the street dances at the right corner, and at no other" {
+  corner = each(1..=10)
+  (title, text) = called_at(walk_with(), corner)
+  expect (title == "The whole street dances") == (corner == 6)
+  expect text.contains("Every umbrella opens at once.") == (corner == 6)
+}
