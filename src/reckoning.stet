@@ -39,6 +39,36 @@ fn lie_in(round: Round, person: Person, griefs: Griefs) -> Lie? {
   if said == needed { none } else { Lie { corner: round.corner, said, needed } }
 }
 
+fn lies_of(person: Person, ending: Ending) -> List<Lie> {
+  // No lie is left out.
+  claim every round in ending.rounds {
+    if spoken(person, round) is some(said) and said != truly_needed(person, round, ending.griefs) {
+      result.any(lie => lie.corner == round.corner and lie.said == said)
+    }
+  }
+
+  // Nobody is made to own up to the truth, or to something that they never said.
+  claim every lie in result {
+    lie.said != lie.needed and any round in ending.rounds {
+      lie.corner == round.corner
+        and spoken(person, round) == lie.said
+        and lie.needed == truly_needed(person, round, ending.griefs)
+    }
+  }
+
+  ending.rounds.filter_map(round => lie_in(round, person, ending.griefs))
+}
+
+// These two repeat `said_by` and `Griefs.need`, so that a slip there can't change the claims too.
+spec fn spoken(person: Person, round: Round) -> Int? {
+  if person is :musician(who) { round.bids[Int(who)].blocks } else { round.raised }
+}
+
+spec fn truly_needed(person: Person, round: Round, griefs: Griefs) -> Int {
+  grief = if person is :musician(who) { griefs.musicians[Int(who)] } else { griefs.leader }
+  max(grief - round.corner, 0)
+}
+
 // `number` is the walk's, which picks among each musician's reasons.
 pub fn tell(ending: Ending, number: u32) -> Text {
   var text = heading("What everybody needed")
@@ -53,7 +83,7 @@ pub fn tell(ending: Ending, number: u32) -> Text {
 fn confession(person: Person, ending: Ending, number: u32) -> Text {
   subject = if person is :musician(who) { "{who.called} was" } else { "You were" }
   title = "{subject} ready at corner {ending.griefs.of(person)}"
-  lies = ending.rounds.filter_map(round => lie_in(round, person, ending.griefs))
+  lies = lies_of(person, ending)
   if lies.is_empty() { return paragraphs("{title}, and never told a lie.") }
 
   reason = if person is :musician(who) { musician_reason(who, number) } else { leader_reason(lies) }

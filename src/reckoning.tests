@@ -1,5 +1,5 @@
-import ./deal { Deal }
-import ./sample { pass_until, walk_with }
+import ./deal { Deal, Grief }
+import ./sample { Step, pass_until, unwrapped, walk_after, walk_with }
 import ./walk { Walk }
 
 test "every false bid is listed under its owner, with a reason" (
@@ -40,4 +40,84 @@ test "the leader's raises are owned up to as well" {
   walk.raise(5)
   pass_until(edit walk, 6)
   expect tell(walk.call(), 0).contains(expected)
+}
+
+// Words from each of a musician's three reasons, which fit that musician's habit and nobody else's.
+table habit_words(who: Musician) -> [Text; 3] {
+  :cleo    => ["your blocks on top of mine", "added yours to mine", "counted you in with me"]
+  :royal   => ["the most, so I took two off", "If not, I took two off", "So I took two off, sooner"]
+  :junie   => ["whatever the last person said", "if I said it too", "said what the last person said"]
+  :odile   => ["asked for one more. They", "one more for lagniappe", "took your number and added his"]
+  :desmond => ["counted two for every block", "taking off two a block", "counted down double"]
+}
+
+test "each musician's lies come with a reason of their own" {
+  number = each(0..6)
+  var walk = walk_with()
+  pass_until(edit walk, 6)
+  sections = tell(walk.call(), u32(number)).split_text("\n\n")
+  for at, who in Musician.all {
+    section = unwrapped(sections[at + 1])
+    expect section.starts_with("{who.called} was ready") and section.ends_with("\"")
+    for other in Musician.all {
+      for choice, words in habit_words(other) {
+        expect section.contains(words) == (other == who and choice == number % 3)
+      }
+    }
+  }
+}
+
+test "after any walk, your raises are owned up to, and the right corner is told" (
+  deal: Deal,
+  steps: List<Step>,
+  number: u32,
+) {
+  var walk = walk_after(deal, steps)
+  while walk.round.blocks_owed() > 0 { walk.pass() }
+  [_, _, _, _, _, _, yours, last, ""] = tell(walk.call(), number).split_text("\n\n")
+    else panic("there's a heading, a section for each of the six, and a last line")
+
+  right_corner = max(deal.griefs.leader, deal.griefs.musicians.max() else 0)
+  expect last == "The corner to call was {right_corner}. You called at {walk.round.corner}."
+
+  var listed = "", was_high = false, was_low = false
+  for walked, round in walk.rounds() {
+    said = round.raised else continue
+    needed = max(deal.griefs.leader - walked - 1, 0)
+    if said != needed {
+      listed += "    At corner {walked + 1}, said {said} and needed {needed}.\n"
+    }
+
+    if said > needed { was_high = true }
+    if said < needed { was_low = true }
+  }
+
+  title = "You were ready at corner {deal.griefs.leader}"
+  if listed.is_empty() {
+    expect yours == "{title}, and never told a lie."
+  } else {
+    expect yours.starts_with("{title}.\n{listed}  You asked for ")
+    expect unwrapped(yours).contains("more than you needed so that nobody else") == was_high
+    expect unwrapped(yours).contains("less than you needed because you had his horn") == was_low
+  }
+}
+
+test "a leader who asked for too little and then too much hears both reasons" {
+  var walk = walk_with(leader: 8, desmond: 2)
+  walk.raise(2)
+  pass_until(edit walk, 7)
+  walk.raise(3)
+  pass_until(edit walk, 10)
+  text = unwrapped(tell(walk.call(), 0))
+  expect text.contains("At corner 1, said 2 and needed 7. At corner 7, said 3 and needed 1.")
+  expect text.contains("You asked for more") and text.contains("You asked for less")
+}
+
+test "Miss Odile says whether your guess was early, right or late" {
+  guess: Corner = each(1..=10)
+  leader: Grief = each(2..=8)
+  reply = judge(guess, Griefs { leader, musicians: [4, 5, 6, 7, 8] })
+  expect reply.contains("You needed longer") == (guess < leader)
+  expect reply.contains("That's the one") == (guess == leader)
+  expect reply.contains("Sooner than that") == (guess > leader)
 }
