@@ -29,7 +29,31 @@ pub fn Game.opening(self) -> Text {
   guide.title(@number) + guide.introduction() + @corner() + @prompt()
 }
 
+// Whether a command is one that the rules let the player carry out just now.
+spec fn Game.allows(self, command: Command) -> Bool {
+  round = @walk.round
+  promised = round.promised else 0
+  match (@stage, command) {
+    (_, :quit) => true
+    (:walking, :pass) => round.corner < last_corner
+    (:walking, :raise(some(blocks))) => blocks > round.bids[Int(round.order[4])].blocks
+      and blocks > promised
+      and round.corner + blocks <= last_corner
+    (:walking, :ask(some(:musician(_)))) => @walk.words_left > 0 and round.truth is none
+    (:walking, :call) => promised == 0
+    (:guessing(_), :number(corner)) => 1 <= corner <= last_corner
+    (:guessing(_), :pass) => true
+    (:between_walks, :yes | :no) => true
+    else => false
+  }
+}
+
 pub fn Game.answer(edit self, line: Str) -> Text {
+  spec is_move = command.parse(line) is some(typed) and (old self).allows(typed)
+
+  // A slip, a refused move or a look at the help changes nothing at all, and no move is ignored.
+  claim if old @stage is not :over { identical(self, old self) == not is_move }
+
   reply = match command.parse(line) {
     some(:bids) => tally.table_of(@walk.rounds())
     some(:habits) => guide.habits()
@@ -52,6 +76,9 @@ pub fn Game.leave(edit self) -> Text {
 fn not_understood() -> Text { paragraphs("Nobody quite caught that.") }
 
 fn Game.obey(edit self, command: Command) -> Text {
+  proved require command is not :quit
+  claim identical(self, old self) == not (old self).allows(command)
+
   match @stage {
     :walking => @move(command) catch Refusal(refusal) { street.refused(refusal, @walk.round) }
     :guessing(ending) => @guess(command, ending)
