@@ -145,3 +145,32 @@ fn Game.prompt(self) -> Text {
     :over => ""
   }
 }
+
+// A proof that nothing runs: until the call, an answer depends only on what the leader can see. Two
+// games may differ in their numbers and in every grief, and still answer a line in the same words.
+pub fn hides_the_griefs(take one: Game, take other: Game, line: Str) -> Bool fails nothing {
+  claim result
+
+  if one.stage is not :walking or other.stage is not :walking { return true }
+  if wording_of(one.number) != wording_of(other.number) { return true }
+  if one.memories != other.memories or not look_alike(one.walk, other.walk) { return true }
+  answers = (one.answer(line), other.answer(line))
+
+  // The next corner, or the truth from a quiet word, may fairly tell the two apart.
+  if not look_alike(one.walk, other.walk) { return true }
+  if one.stage is :guessing(_) { return other.stage is :guessing(_) }
+
+  // The prover needs the moves one at a time.
+  spec typed = command.parse(line)
+  prove if typed is some(:pass) { answers.0 == answers.1 }
+  prove if typed is some(:raise(_)) { answers.0 == answers.1 }
+  prove if typed is some(:ask(_)) { answers.0 == answers.1 }
+  prove if typed is some(:call) { answers.0 == answers.1 }
+  prove answers.0 == answers.1
+  prove one.memories == other.memories
+  answers.0 == answers.1 and one.memories == other.memories and one.stage == other.stage
+}
+
+fn look_alike(one: Walk, other: Walk) -> Bool {
+  one.view() == other.view() and one.earlier == other.earlier
+}
