@@ -56,6 +56,10 @@ pub fn Griefs.right_corner(self) -> Grief {
 
 // The same number always gives the same walk.
 pub fn Deal.numbered(number: u32) -> Deal {
+  // Every number gives a deal, so the rules on Deal and Order never refuse one.
+  claim never panics
+  claim terminates
+
   var rng = random.new(number)
   griefs = draw_griefs(edit rng)
   var orders: [Order; last_corner] = [draw_order(edit rng); last_corner]

@@ -1,4 +1,5 @@
 // Describes what happens when the leader calls the change.
+import ./band { Blocks }
 import ./deal { Person }
 import ./prose { counted, heading, paragraphs }
 import ./walk { Ending }
@@ -59,7 +60,7 @@ fn drops_out(person: Person) -> Str {
   }
 }
 
-fn empty_street(blocks: Int) -> Text {
+fn empty_street(blocks: Blocks) -> Text {
   who_is_left = if blocks == 1 {
     "You can still see the last umbrellas, going home furled."
   } else {

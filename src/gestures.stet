@@ -5,6 +5,8 @@ import ./band { Bid, Musician }
 
 // `turn` picks among the wordings, so that the next corner gets the next one.
 pub fn describe(who: Musician, bid: Bid, turn: Size) -> Text {
+  proved require if who is :odile | :desmond { not bid.shows_tell }
+
   choices = (if bid.shows_tell { tells(who) } else { idle(who) }).lines()
   choices[turn % choices.size]
 }

@@ -1,4 +1,6 @@
 // Reads the player's lines, and prints the game's answers.
+must only panic explicitly
+
 import cli
 import io
 import ./game { Game }
@@ -11,6 +13,8 @@ data Options {
 Options is cli.Cli { walk as "--walk NUMBER" }
 
 fn play(number: u32) {
+  claim never panics
+
   var game = Game(number), input = io.stdin()
   io.write_stdout(game.opening())
   while not game.is_over() {

@@ -1,5 +1,6 @@
 // Lays out text for a terminal that's 80 columns wide.
 import unicode/wrapping
+import ./band { Blocks }
 
 pub const width = 78
 
@@ -32,10 +33,13 @@ pub fn hanging(label: Str, text: Str) -> Text {
 
 pub fn heading(title: Str) -> Text { "-- {title} ".pad_end(width, '-') + "\n\n" }
 
-pub fn capitalized(word: Str) -> Text { word[..1].upper_ascii() + word[1..] }
+pub fn capitalized(word: Str) -> Text {
+  first = word.first_bytes(1)
+  first.upper_ascii() + word[first.size..]
+}
 
 // A count with its noun, as in "one block" or "three blocks".
-pub fn counted(count: Int, noun: Str) -> Text {
+pub fn counted(count: Blocks, noun: Str) -> Text {
   match count {
     0 => "no {noun}s"
     1 => "one {noun}"

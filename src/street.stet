@@ -1,5 +1,5 @@
 // Describes a walk in progress, from no more than the leader can see.
-import ./band { Musician, last_corner }
+import ./band { Musician, Need, last_corner }
 import ./gestures
 import ./prose { Wording, capitalized, counted, hanging, heading, paragraphs }
 import ./walk { Refusal, Round, View }
@@ -53,6 +53,9 @@ const route: [Place; last_corner] = [
 pub fn place_name(round: Round) -> Str { route[round.corner - 1].name }
 
 pub fn corner(view: View, wording: Wording) -> Text {
+  proved require not view.round.bid_of(:odile).shows_tell
+    and not view.round.bid_of(:desmond).shows_tell
+
   round = view.round
   var sight = copy route[round.corner - 1].sight
   if view.is_crowd_leaving { sight += " Behind you, people have begun to slip away home." }
@@ -95,7 +98,7 @@ pub fn prompt(view: View) -> Text {
   "Your move: {moves.join(", ")}, or help.\n"
 }
 
-pub fn raised(blocks: Int) -> Text {
+pub fn raised(blocks: Need) -> Text {
   paragraphs(
     "\"{capitalized(counted(blocks, "more slow block"))},\" you say, and a leader's word is good."
   )
@@ -125,7 +128,7 @@ pub fn raise_range(round: Round) -> Text {
   "A raise has to top the last bid and your own, and end by the gate. Here you can say {choice}."
 }
 
-pub fn truth(who: Musician, round: Round, need: Int) -> Text {
+pub fn truth(who: Musician, round: Round, need: Need) -> Text {
   said = round.bid_of(who).blocks
   answer = "\"{capitalized(prose.number_words[need])}"
   paragraphs(

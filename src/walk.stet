@@ -100,7 +100,7 @@ pub type Refusal =
 pub type Verdict =
   | too_soon(Person)  // who drops out
   | just_right
-  | too_late(Int)  // by how many blocks
+  | too_late(Blocks)  // by how many blocks
 
 pub data Ending { verdict: Verdict, griefs: Griefs, rounds: List<Round> }
 
