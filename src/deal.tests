@@ -19,3 +19,32 @@ test "no corner is a safe guess, and anyone may be the last to be ready" {
   expect people.size == 6
   expect people.all((person, walks) => walks >= if person is :leader { 230 } else { 100 })
 }
+
+test "anyone may speak at any turn, but Cleo opens the first corner" {
+  var seen = Set<(Int, Int, Musician)>()
+  for number in 0..200 {
+    for at, order in Deal.numbered(u32(number)).orders {
+      for turn, who in order { seen.add((at + 1, turn, who)) }
+    }
+  }
+
+  for corner in 1..=last_corner {
+    for turn in 0..5 {
+      for who in Musician.all {
+        expect seen.has((corner, turn, who)) == (corner > 1 or (turn == 0) == (who == :cleo))
+      }
+    }
+  }
+}
+
+test "the speaking order is drawn afresh at each corner" {
+  var repeats = 0
+  for number in 0..200 {
+    orders = Deal.numbered(u32(number)).orders
+    for at in 1..last_corner {
+      if orders[at] == orders[at - 1] { repeats += 1 }
+    }
+  }
+
+  expect repeats < 40  // By chance, 1 in 120 of the 1,800 pairs would match.
+}

@@ -1,5 +1,5 @@
 import ./deal { Deal }
-import ./sample { Step, pass_until, walk_after, walk_with }
+import ./sample { Step, pass_until, unwrapped, walk_after, walk_with }
 
 test "a corner shows each bid in the order it was made" {
   var walk = walk_with()
@@ -67,4 +67,39 @@ test "a corner shows the place, the crowd and each bid with its gesture, and not
 
   expect corner(view, wording).words().filter(word => not word.starts_with("--")).join(" ")
     == expected
+}
+
+test "a quiet word gets the true number and no other, and owns up to a fib" {
+  (who, admission) = each(
+    (Musician.cleo, "Never mind who the rest was for"),
+    (Musician.royal, "The polishing stops"),
+    (Musician.junie, "we could say our own"),
+    (Musician.odile, "if you mean me"),
+    (Musician.desmond, "don't hold them up"),
+  )
+
+  words = ["None", "One", "Two", "Three", "Four", "Five", "Six", "Seven"]
+  round = walk_with().round
+  for need, word in words {
+    text = unwrapped(truth(who, round, need))
+    is_fib = round.bid_of(who).blocks != need
+    expect text.starts_with("You fall in beside {who.called}.")
+    expect words.filter(number => text.contains(number)) == [word]
+    expect text.contains(admission) == is_fib and text.contains("same as I said") != is_fib
+  }
+}
+
+test "a refusal gives its own reason" {
+  var walk = walk_with()
+  walk.raise(5)
+  (refusal, reason) = each(
+    (Refusal.at_the_gate, "There's no more street."),
+    (Refusal.raise_too_small, "you can say 'raise 5', up to 'raise 8'."),
+    (Refusal.raise_past_the_gate, "you can say 'raise 5', up to 'raise 8'."),
+    (Refusal.blocks_owed, "still owe four slow blocks."),
+    (Refusal.no_words_left, "no quiet words left."),
+    (Refusal.word_spent_here, "one quiet word at a corner."),
+  )
+
+  expect unwrapped(refused(refusal, walk.round)).contains(reason)
 }

@@ -1,4 +1,5 @@
-import ./sample { walk_with }
+import ./deal { Deal }
+import ./sample { Step, unwrapped, walk_after, walk_with }
 
 test "the table has each bid, tell and truth so far" {
   var walk = walk_with()
@@ -17,4 +18,32 @@ test "the table has each bid, tell and truth so far" {
     "  At corner 1, Cleo truly needed 2.",
     "",
   ]
+}
+
+test "after any walk, the table has just the bids, tells and truths that were heard" (
+  deal: Deal,
+  steps: List<Step>,
+) {
+  rounds = walk_after(deal, steps).rounds()
+  var expected = "Corner"
+  for walked in 0..rounds.size { expected += " {walked + 1}" }
+  promises = rounds.filter_map(round => round.promised)
+  if not promises.is_empty() { expected += " You" }
+  for blocks in promises { expected += " {blocks}" }
+  for at, who in Musician.all {
+    expected += " {who.called}"
+    for round in rounds {
+      expected += " {round.bids[at].blocks}"
+      if round.bids[at].shows_tell { expected += "*" }
+    }
+  }
+
+  expected += " * Cleo at your shoulder, Royal polishing, or Junie at his handkerchief."
+  for walked, round in rounds {
+    who = round.truth?.who else continue
+    need = max(deal.griefs.musicians[Int(who)] - walked - 1, 0)
+    expected += " At corner {walked + 1}, {who.called} truly needed {need}."
+  }
+
+  expect unwrapped(table_of(rounds)) == expected
 }

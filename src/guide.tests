@@ -1,0 +1,21 @@
+import ./sample { unwrapped }
+
+// The proofs hold the band to habits.stet, but nothing can prove what English says. If this fails,
+// see that the page, habits.stet and test/read_the_screen.py still agree before you change it.
+test "the habits page gives the rules that the band is proved to keep" {
+  expect unwrapped(habits()).contains(
+    each(
+      "Cleo, if nobody ahead of her at a corner has asked for as much as you need, adds your blocks",
+      "to her own, and comes up to your shoulder. Otherwise she tells the truth.",
+      "Royal, if nobody ahead of him at a corner has asked for as much as he needs, takes two off,",
+      "and polishes his horn. Otherwise he tells the truth. Nobody bids less than none.",
+      "Junie repeats the last number spoken, even yours, and even from the corner before.",
+      "When it's less than he needs, he reaches for his handkerchief.",
+      "Miss Odile bids one more than you need, even when you need none, unless her own need is",
+      "greater. If your raise is enough for you, she tells the truth.",
+      "Desmond tells the truth at the first corner, and then counts down two for each block.",
+      "If your raise is enough for him, he tells the truth.",
+      "your raise is the first bid at each corner, up to and including the one where it runs out.",
+    )
+  )
+}
