@@ -1,5 +1,5 @@
 import ./band { Musician }
-import ./sample { unwrapped, walk_with }
+import ./sample { Step, unwrapped, walk_with }
 
 fn sample_game() -> Game { Game { ..Game(0), walk: walk_with() } }
 
@@ -114,4 +114,94 @@ test "every corner of a walk to the gate fits the screen" (number: u32) {
   for line in ["pass", "raise", "bids", "help", "call", "pass"] {
     expect is_tidy(game.answer(line))
   }
+}
+
+// The screen at a corner, and what may be typed there. The tests of street.stet check the words.
+fn screen_of(walk: Walk, number: u32) -> Text {
+  street.corner(walk.view(), Int(number) % 40) + street.prompt(walk.view())
+}
+
+// Takes a step on a walk of the test's own, and returns all that the game should say to it.
+fn expected_answer(edit walk: Walk, edit memories: Memories, number: u32, step: Step) -> Text {
+  match step {
+    :pass => {
+      walk.pass()
+      screen_of(walk, number)
+    }
+    :raise(blocks) => {
+      walk.raise(blocks)
+      street.raised(blocks) + screen_of(walk, number)
+    }
+    :ask(who) => {
+      _ = walk.challenge(who)
+      need = max(Deal.numbered(number).griefs.musicians[Int(who)] - walk.round.corner, 0)
+      street.truth(who, walk.round, need) + memories.tell(who) + street.prompt(walk.view())
+    }
+  }
+}
+
+fn line_for(step: Step) -> Text {
+  match step {
+    :pass => "pass"
+    :raise(blocks) => "raise {blocks}"
+    :ask(who) => "ask {who.called}"
+  }
+}
+
+// Each answer is compared whole, so nothing can be left out of one, or slipped in.
+test "walk after walk, each answer is about the walk that's being played, and says no more" (
+  first: u32,
+  walks: [List<Step>; 3],
+  guess: Corner,
+) {
+  var game = Game(first), memories = Memories(Int(first) % 40), number = first
+  var walk = Walk(Deal.numbered(number))
+  expect game.opening() == guide.title(number) + guide.introduction() + screen_of(walk, number)
+  for steps in walks {
+    for step in steps {
+      expected = expected_answer(edit walk, edit memories, number, step) catch Refusal(refusal) {
+        street.refused(refusal, walk.round) + street.prompt(walk.view())
+      }
+
+      expect game.answer(line_for(step)) == "\n" + expected
+      expect game.answer("bids")
+        == "\n" + tally.table_of(walk.rounds()) + street.prompt(walk.view())
+    }
+
+    while walk.round.blocks_owed() > 0 {
+      walk.pass()
+      expect game.answer("pass") == "\n" + screen_of(walk, number)
+    }
+
+    ending = walk.call()
+    expect game.answer("call")
+      == "\n"
+        + finale.outcome(ending)
+        + reckoning.question()
+        + "Name the corner, from 1 to 10, or pass.\n"
+    expect game.answer("{guess}")
+      == "\n"
+        + reckoning.judge(guess, ending.griefs)
+        + reckoning.tell(ending, number)
+        + "Walk it again? Yes or no.\n"
+
+    number +%= 1
+    walk = Walk(Deal.numbered(number))
+    expect game.answer("yes")
+      == "\n" + guide.title(number) + guide.another_walk() + screen_of(walk, number)
+  }
+}
+
+test "however you go on from the call, you hear the reasons once" {
+  lines: List<Str> = each(["5", "quit"], ["pass", "no"], ["quit"], ["bids", "no", "5"], [])
+  var game = sample_game(), text = game.answer("call")
+  for line in lines { text += game.answer(line) }
+  if not game.is_over() { text += game.leave() }  // The input has ended.
+  expect text.count(reckoning.tell(walk_with().call(), 0)) == 1
+}
+
+test "leaving before the call gives nothing away" {
+  var quitting = sample_game(), cut_off = sample_game()
+  expect quitting.answer("quit") == "\n" + guide.farewell
+  expect cut_off.leave() == guide.farewell
 }

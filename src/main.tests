@@ -35,6 +35,14 @@ test "bytes that aren't text are shrugged off, and the end of input ends the gam
   })
 }
 
+test "if the input ends just after the call, the reasons are still told" with scenarios {
+  with_tool(() => {
+    played = run_command("--walk 7", input: "call\n")
+    expect played.stdout.contains("You were ready at corner 3")
+    expect played.stdout.ends_with("You called at 1.\n\n" + guide.farewell)
+  })
+}
+
 test "a walk's number is checked" with scenarios {
   with_tool(() => {
     expect run_command("--walk {each("-1", "4294967296", "x")}").exit_code == 2
