@@ -55,9 +55,13 @@ proof fn calls_at_the_right_corner(walk: Walk) {
   }
 
   if walk.earlier.size >= 3 {
-    // The other quiet words get the truth too, and Desmond began with it.
+    // The second quiet word gets Miss Odile's need.
     prove walk.earlier[1].truth?.need == walk.griefs().of(:musician(:odile)) - 2
+
+    // Junie may have been ready before the third, but nobody dances that soon.
     prove walk.earlier[2].truth?.need == max(walk.griefs().of(:musician(:junie)) - 3, 0)
+
+    // Desmond began with the truth.
     prove walk.earlier[0].bid_of(:desmond).blocks == walk.griefs().of(:musician(:desmond)) - 1
   }
 }

@@ -39,7 +39,6 @@ pub fn Griefs.deepest(self) -> Person {
   var deepest = Person.leader
   for at, who in Musician.all {
     invariant @leader <= @of(deepest) and every i in 0..at { @musicians[i] <= @of(deepest) }
-    invariant (deepest is :leader) == every i in 0..at { @musicians[i] < @leader }
 
     if @of(:musician(who)) >= @of(deepest) { deepest = :musician(who) }
   }

@@ -92,6 +92,10 @@ fn Game.obey(edit self, command: Command) -> Text {
 }
 
 fn Game.move(edit self, command: Command) -> Text {
+  // Only the call ends a walk, and only a quiet word uses up a memory.
+  claim if command is not :call { identical(@stage, old @stage) }
+  claim if command is not :ask(_) { @memories == old @memories }
+
   match command {
     :pass => {
       @walk.pass()
@@ -167,7 +171,10 @@ pub fn hides_the_griefs(take one: Game, take other: Game, line: Str) -> Bool fai
   prove if typed is some(:ask(_)) { answers.0 == answers.1 }
   prove if typed is some(:call) { answers.0 == answers.1 }
   prove answers.0 == answers.1
+  prove if typed is some(:ask(_)) { one.memories == other.memories }
   prove one.memories == other.memories
+  prove if typed is some(:quit) { one.stage is :over and other.stage is :over }
+  prove if typed is not some(:quit) { one.stage is :walking and other.stage is :walking }
   answers.0 == answers.1 and one.memories == other.memories and one.stage == other.stage
 }
 

@@ -205,13 +205,7 @@ fn Walk.walk_on(edit self, raised: Need?) {
   owed = raised else @round.blocks_owed()
   promised: Need? = if owed > 0 { owed - 1 } else { none }
   proof raise_changes_nothing_said(@round, raised, @earlier.last(), @deal.griefs)
-  spec before = @earlier
   @earlier.push(Round { ..@round, raised })
-  prove every at in 0..before.size {
-    @earlier[at] == before[at] and @earlier.get(at - 1) == before.get(at - 1)
-  }
-
-  prove @earlier.get(before.size - 1) == before.last()
   prove every at, round in @earlier { follows(round, @earlier.get(at - 1), @deal.griefs) }
   @round = hear_bids(@deal, @round.corner + 1, promised, @round.last_bid())
 }
