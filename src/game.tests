@@ -1,5 +1,5 @@
 import ./band { Musician }
-import ./sample { Step, unwrapped, walk_with }
+import ./sample { Step, unwrapped, walk_after, walk_with }
 
 fn sample_game() -> Game { Game { ..Game(0), walk: walk_with() } }
 
@@ -204,4 +204,23 @@ test "leaving before the call gives nothing away" {
   var quitting = sample_game(), cut_off = sample_game()
   expect quitting.answer("quit") == "\n" + guide.farewell
   expect cut_off.leave() == guide.farewell
+}
+
+test "help, a slip and asking about yourself get the same words on every walk" (
+  deal: Deal,
+  steps: List<Step>,
+  number: u32,
+) {
+  var game = Game { ..Game(number), walk: walk_after(deal, steps) }
+  for (line, reply) in [
+    ("help", guide.help),
+    ("habits", guide.habits()),
+    ("pas", "Nobody quite caught that.\n\n"),
+    ("yes", "Nobody quite caught that.\n\n"),
+    ("raise", paragraphs(street.raise_range(game.walk.round))),
+    ("ask", "Ask whom? There's Cleo, Royal, Junie, Miss Odile and Desmond.\n\n"),
+    ("ask me", "You're fine. You've been telling everybody so all morning.\n\n"),
+  ] {
+    expect game.answer(line) == "\n" + reply + street.prompt(game.walk.view())
+  }
 }
