@@ -7,6 +7,8 @@
 - **Does a quiet word use up your turn?** Here it doesn't, but there's only one at each corner.
 - **Does "careful reading" include the quiet words?** Here it does. A player who wastes them, or
   raises past the right corner, may be left guessing.
+- **Is replaying a walk cheating?** Here it's allowed. A walk's number is on its first screen, so
+  you can learn your grief by finishing that walk in another run.
 
 ## Rules that must always hold
 

@@ -150,8 +150,8 @@ fn Game.prompt(self) -> Text {
   }
 }
 
-// A proof that nothing runs: until the call, an answer depends only on what the leader can see. Two
-// games may differ in their numbers and in every grief, and still answer a line in the same words.
+// This is a proof, and is never run. Until the call, an answer depends only on what the leader can
+// see, so two games that look alike answer in the same words, whatever their numbers and griefs.
 pub fn hides_the_griefs(take one: Game, take other: Game, line: Str) -> Bool fails nothing {
   claim result
 

@@ -56,6 +56,7 @@ pub type Walk {
   claim every at, round in @earlier {
     round.corner == at + 1 and follows(round, @earlier.get(at - 1), @deal.griefs)
   }
+  // The first corner's signs can still be read later on.
   claim @earlier.is_empty() or is_readable(@earlier[0].bids, @deal.griefs, 1)
 
 // Whether this is a true account of the corner after `before`, which is none for the first.
