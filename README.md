@@ -35,8 +35,8 @@ This gives walk 7 away:
   leaving, exactly when everyone was ready a corner before, and the verdict counts the blocks since
   they first were. The scene that's printed for a verdict is only tested.
 - **The habits hold.** At every corner of every walk, after any raises, each bid and each tell is
-  exactly what src/habits.stet says. That the `habits` page says the same, and that a tell is
-  printed when it's shown, is only tested.
+  exactly what src/habits.stet says, so a tell never misleads. That the `habits` page says the
+  same, and that a tell is printed when it's shown, is only tested.
 - **A quiet word gets the true need,** and a walk has no more than three. Printing that need, and a
   memory with it, is only tested.
 - **No answer before the call depends on a grief that you can't see.** Two games that have shown you
@@ -63,7 +63,7 @@ time.
   answers are compared whole, so that nothing can be slipped into them.
 - That the screen shows enough to win by. A script wins 500 walks of the built program from the
   screen alone, by the words of `habits`.
-- Understanding what you type, including that a move with one wrong letter isn't taken for a move.
+- Understanding what you type, including every one-letter slip in six typical moves.
 - That the reasons are told once however you go on from the call, and not at all if you leave before.
 - That no corner is a safe guess, that the speaking order varies, and that five ways of taking the
   band at its word usually lose.
