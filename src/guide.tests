@@ -1,4 +1,7 @@
-import ./sample { unwrapped }
+import ./band { Musician }
+import ./deal { Deal }
+import ./sample { pass_until, unwrapped }
+import ./walk { Walk }
 
 // The proofs hold the band to habits.stet, but nothing can prove what English says. If this fails,
 // see that the page, habits.stet and test/read_the_screen.py still agree before you change it.
@@ -18,4 +21,15 @@ test "the habits page gives the rules that the band is proved to keep" {
       "your raise is the first bid at each corner, up to and including the one where it runs out.",
     )
   )
+}
+
+test "the page doesn't promise a tell from whoever opens a corner with nothing to fib about" {
+  (number, who, exception) = each(
+    (9, Musician.royal, "Royal, if he needs any"),
+    (13, Musician.cleo, "Cleo, if you need any"),
+  )
+  var walk = Walk(Deal.numbered(u32(number)))
+  pass_until(edit walk, 4)
+  expect walk.round.order[0] == who and not walk.round.bid_of(who).shows_tell
+  expect unwrapped(habits()).contains(exception)
 }
