@@ -38,7 +38,7 @@ spec fn is_plain(bid: Bid, blocks: Int) -> Bool { bid.blocks == blocks and not b
 
 // Whether nobody ahead of this turn, counting the leader, has asked for that many blocks.
 pub spec fn has_nobody_asked(round: Round, turn: Int, blocks: Int) -> Bool {
-  (round.promised else 0) < blocks and every ahead in 0..5 {
+  (round.promised is not some(promised) or promised < blocks) and every ahead in 0..5 {
     ahead >= turn or round.bids[Int(round.order[ahead])].blocks < blocks
   }
 }

@@ -132,7 +132,7 @@ fn hear_bids(deal: Deal, corner: Corner, promised: Need?, last_said: Blocks) -> 
     invariant every i in 0..turn { habits.is_kept(so_far, i, deal.griefs, last_said) }
     invariant last == habits.last_spoken(so_far, turn, last_said)
     invariant every blocks: Need {
-      (highest < blocks) == habits.has_nobody_asked(so_far, turn, blocks)
+      (highest < blocks) == (blocks > 0 and habits.has_nobody_asked(so_far, turn, blocks))
     }
 
     invariant every i in 0..turn {

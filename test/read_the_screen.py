@@ -35,11 +35,12 @@ def say(line):
 
 def habit(name, need, yours, corner, promised, ahead, last):
     """Returns the bid, and whether the tell shows."""
-    highest = max(ahead, default=0)
     if name == "Cleo":
-        return (need + yours, True) if highest < yours else (need, False)
+        is_fib = all(bid < yours for bid in ahead)
+        return (need + yours, True) if is_fib else (need, False)
     if name == "Royal":
-        return (max(need - 2, 0), True) if highest < need else (need, False)
+        is_fib = all(bid < need for bid in ahead)
+        return (max(need - 2, 0), True) if is_fib else (need, False)
     if name == "Junie":
         return last, last < need
     if name == "Miss Odile":
