@@ -53,11 +53,11 @@ pub fn habits() -> Text {
   paragraphs("""
     You've played beside these people for years. When you stop and think:
 
-    Cleo, if nobody ahead of her at a corner has asked for as much as you need, adds your blocks to
-    her own, and comes up to your shoulder. Otherwise she tells the truth.
+    Cleo, if you need any blocks and nobody ahead of her at a corner has asked for as many, adds
+    your blocks to her own, and comes up to your shoulder. Otherwise she tells the truth.
 
-    Royal, if nobody ahead of him at a corner has asked for as much as he needs, takes two off, and
-    polishes his horn. Otherwise he tells the truth. Nobody bids less than none.
+    Royal, if he needs any blocks and nobody ahead of him at a corner has asked for as many, takes
+    two off, and polishes his horn. Otherwise he tells the truth. Nobody bids less than none.
 
     Junie repeats the last number spoken, even yours, and even from the corner before. When it's
     less than he needs, he reaches for his handkerchief.

@@ -8,10 +8,11 @@ import ./walk { Walk }
 test "the habits page gives the rules that the band is proved to keep" {
   expect unwrapped(habits()).contains(
     each(
-      "Cleo, if nobody ahead of her at a corner has asked for as much as you need, adds your blocks",
-      "to her own, and comes up to your shoulder. Otherwise she tells the truth.",
-      "Royal, if nobody ahead of him at a corner has asked for as much as he needs, takes two off,",
-      "and polishes his horn. Otherwise he tells the truth. Nobody bids less than none.",
+      "Cleo, if you need any blocks and nobody ahead of her at a corner has asked for as many, adds",
+      "your blocks to her own, and comes up to your shoulder. Otherwise she tells the truth.",
+      "Royal, if he needs any blocks and nobody ahead of him at a corner has asked for as many,",
+      "takes two off, and polishes his horn. Otherwise he tells the truth.",
+      "Nobody bids less than none.",
       "Junie repeats the last number spoken, even yours, and even from the corner before.",
       "When it's less than he needs, he reaches for his handkerchief.",
       "Miss Odile bids one more than you need, even when you need none, unless her own need is",

@@ -16,8 +16,9 @@ pub spec fn is_kept(round: Round, turn: Turn, griefs: Griefs, carried_over: Int)
   need = max(griefs.musicians[Int(who)] - round.corner, 0)
   yours = max(griefs.leader - round.corner, 0)
   match who {
-    :cleo if has_nobody_asked(round, turn, yours) => bid.blocks == need + yours and bid.shows_tell
-    :royal if has_nobody_asked(round, turn, need) =>
+    :cleo if yours > 0 and has_nobody_asked(round, turn, yours) =>
+      bid.blocks == need + yours and bid.shows_tell
+    :royal if need > 0 and has_nobody_asked(round, turn, need) =>
       bid.blocks == max(need - 2, 0) and bid.shows_tell
     :junie => {
       last = last_spoken(round, turn, carried_over)

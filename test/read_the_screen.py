@@ -36,10 +36,10 @@ def say(line):
 def habit(name, need, yours, corner, promised, ahead, last):
     """Returns the bid, and whether the tell shows."""
     if name == "Cleo":
-        is_fib = all(bid < yours for bid in ahead)
+        is_fib = yours > 0 and all(bid < yours for bid in ahead)
         return (need + yours, True) if is_fib else (need, False)
     if name == "Royal":
-        is_fib = all(bid < need for bid in ahead)
+        is_fib = need > 0 and all(bid < need for bid in ahead)
         return (max(need - 2, 0), True) if is_fib else (need, False)
     if name == "Junie":
         return last, last < need
