@@ -31,6 +31,12 @@ test "when only you aren't ready, it's you who drops out" {
   expect not Musician.all.any(who => text.contains(who.called))
 }
 
+test "when the band wasn't ready either, you aren't told that you counted them rightly" {
+  (_, text) = called_at(walk_with(leader: 8), 1)
+  expect text.starts_with("The band leaps, and you don't.")
+  expect not text.contains("You had counted everybody but yourself.")
+}
+
 test "whoever needs longest drops out, and in a tie it isn't you" {
   expect called_at(walk_with(), 1).1.contains("Royal")
   expect called_at(walk_with(leader: 6), 1).1.contains("Royal")
