@@ -1,4 +1,5 @@
-import ./band { Musician }
+import ./band { Corner, Musician }
+import ./deal { Deal }
 import ./sample { pass_until, unwrapped, walk_with }
 import ./walk { Walk }
 
@@ -65,4 +66,20 @@ test "the street dances at the right corner, and at no other" {
   (title, text) = called_at(walk_with(), corner)
   expect (title == "The whole street dances") == (corner == 6)
   expect text.contains("Every umbrella opens at once.") == (corner == 6)
+}
+
+test "on any walk, what the scene says about who was ready is true" (deal: Deal) {
+  corner: Corner = each(1..=10)
+  (_, text) = called_at(Walk(deal), corner)
+  waiting = Musician.all.filter(who => deal.griefs.musicians[Int(who)] > corner)
+  is_leader_waiting = deal.griefs.leader > corner
+  is_everyone_ready = waiting.is_empty() and not is_leader_waiting
+  expect text.contains("You had counted everybody but yourself.")
+    == (is_leader_waiting and waiting.is_empty())
+  expect (text.contains("Nobody was hurried") or text.contains("You were all ready"))
+    == is_everyone_ready
+  if text.contains("The band leaps, and you don't.") { expect is_leader_waiting }
+  if not is_everyone_ready {
+    expect Musician.all.all(who => waiting.has(who) or not text.contains(who.called))
+  }
 }
