@@ -1,6 +1,5 @@
 // Describes what happens when the leader calls the change.
-import ./band { Blocks }
-import ./deal { Person }
+import ./band { Blocks, Musician }
 import ./prose { counted, heading, paragraphs }
 import ./walk { Ending }
 
@@ -9,7 +8,8 @@ pub fn outcome(ending: Ending) -> Text {
     You raise his cornet and call it. Junie throws on his snares, and the hearse goes on alone.
     """)
   match ending.verdict {
-    :too_soon(person) => heading("Too soon") + call + paragraphs(drops_out(person))
+    :too_soon(:leader) => heading("Too soon") + call + paragraphs(leader_drops_out(ending))
+    :too_soon(:musician(who)) => heading("Too soon") + call + paragraphs(drops_out(who))
     :just_right => heading("The whole street dances") + call + paragraphs(dance)
     :too_late(blocks) => heading("Too late") + call + paragraphs(empty_street(blocks))
   }
@@ -26,34 +26,44 @@ const dance = """
   second cornet, just behind the beat, where he always was.
   """
 
-fn drops_out(person: Person) -> Str {
-  match person {
-    :leader => """
-      The band leaps, and you don't. Four bars in, your lip goes, and you're standing in the street
-      with his horn at your side while the tune walks off without you. You had counted everybody but
-      yourself. A stranger puts a hand on your back and leaves it there.
-      """
-    :musician(:cleo) => """
+fn leader_drops_out(ending: Ending) -> Text {
+  called_at = ending.rounds.size
+  mistake = if ending.griefs.musicians.all(grief => grief <= called_at) {
+    "You had counted everybody but yourself."
+  } else {
+    "You weren't the only one who needed longer."
+  }
+
+  """
+    The band leaps, and you don't. Four bars in, your lip goes, and you're standing in the street
+    with his horn at your side while the tune walks off without you. {mistake} A stranger puts a
+    hand on your back and leaves it there.
+    """
+}
+
+fn drops_out(who: Musician) -> Str {
+  match who {
+    :cleo => """
       Cleo gets as far as the first big slide, and it comes out as a sob. She waves you all on and
       sits down on a stoop with the trombone across her knees. She had been so busy with your grief
       that nobody saw to hers.
       """
-    :musician(:royal) => """
+    :royal => """
       Eight bars in, the bottom falls out of the tune. Royal has stepped up on the curb and turned
       to face a fence. "Sticky valve," he says, when someone asks. The band goes on, but nobody can
       dance long without a floor.
       """
-    :musician(:junie) => """
+    :junie => """
       Junie plays the roll-off perfectly, just as he was taught, and then his sticks stop. He stands
       there, fifteen years old, until his mother comes out of the crowd and unhooks the drum. The
       band keeps time by its own feet.
       """
-    :musician(:odile) => """
+    :odile => """
       Miss Odile doesn't raise her clarinet. She takes it apart, joint by joint, and walks on behind
       the hearse by herself at the old slow pace. The tune has a hole in the top of it, just her
       size.
       """
-    :musician(:desmond) => """
+    :desmond => """
       When the chorus comes around to the sax, there's nobody in it. Desmond has slipped off down a
       side street, toward where he parked. He didn't want to be any trouble.
       """

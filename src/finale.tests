@@ -1,4 +1,4 @@
-import ./band { Corner, Musician }
+import ./band { Corner }
 import ./deal { Deal }
 import ./sample { pass_until, unwrapped, walk_with }
 import ./walk { Walk }
@@ -36,6 +36,7 @@ test "when the band wasn't ready either, you aren't told that you counted them r
   (_, text) = called_at(walk_with(leader: 8), 1)
   expect text.starts_with("The band leaps, and you don't.")
   expect not text.contains("You had counted everybody but yourself.")
+  expect text.contains("You weren't the only one who needed longer.")
 }
 
 test "whoever needs longest drops out, and in a tie it isn't you" {
@@ -76,6 +77,10 @@ test "on any walk, what the scene says about who was ready is true" (deal: Deal)
   is_everyone_ready = waiting.is_empty() and not is_leader_waiting
   expect text.contains("You had counted everybody but yourself.")
     == (is_leader_waiting and waiting.is_empty())
+  if text.contains("You weren't the only one who needed longer.") {
+    expect is_leader_waiting and not waiting.is_empty()
+  }
+
   expect (text.contains("Nobody was hurried") or text.contains("You were all ready"))
     == is_everyone_ready
   if text.contains("The band leaps, and you don't.") { expect is_leader_waiting }
