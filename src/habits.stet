@@ -15,7 +15,7 @@ pub spec fn is_kept(round: Round, turn: Turn, griefs: Griefs, carried_over: Int)
   bid = round.bids[Int(who)]
   need = max(griefs.musicians[Int(who)] - round.corner, 0)
   yours = max(griefs.leader - round.corner, 0)
-  match who {
+  says_no_more(bid) and match who {
     :cleo if yours > 0 and has_nobody_asked(round, turn, yours) =>
       bid.blocks == need + yours and bid.shows_tell
     :royal if need > 0 and has_nobody_asked(round, turn, need) =>
@@ -34,6 +34,11 @@ pub spec fn is_kept(round: Round, turn: Turn, griefs: Griefs, carried_over: Int)
 }
 
 type Turn = Int where 0 <= it < 5
+
+// A field that's added to Bid would reach the screen and the reader, so it mustn't carry a hint.
+spec fn says_no_more(bid: Bid) -> Bool {
+  bid == Bid { blocks: bid.blocks, shows_tell: bid.shows_tell }
+}
 
 spec fn is_plain(bid: Bid, blocks: Int) -> Bool { bid.blocks == blocks and not bid.shows_tell }
 

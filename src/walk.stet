@@ -239,9 +239,13 @@ pub fn Walk.challenge(edit self, who: Musician) -> Need {
 }
 
 pub fn Walk.view(self) -> View {
-  // The crowd only leaves once the right corner has gone by, so it's no help in finding it.
-  claim result.is_crowd_leaving == is_everyone_ready(@griefs(), @round.corner - 1)
-  claim result.round == @round and result.words_left == @words_left
+  // The proof that griefs stay hidden lets the screen show whatever is in a view, so this gives all
+  // of one. The crowd only leaves once the right corner has gone by, so it's no help in finding it.
+  claim result == View {
+    round: @round,
+    words_left: @words_left,
+    is_crowd_leaving: is_everyone_ready(@griefs(), @round.corner - 1),
+  }
 
   is_crowd_leaving = @round.corner > @deal.griefs.right_corner()
   View { round: @round, words_left: @words_left, is_crowd_leaving }
