@@ -6,7 +6,12 @@
   call until those blocks are walked. In return, those whom it covers can stop fibbing.
 - **Does a quiet word use up your turn?** Here it doesn't, but there's only one at each corner.
 - **Does "careful reading" include the quiet words?** Here it does. A player who wastes them, or
-  raises past the right corner, may be left guessing.
+  raises past the right corner, may be left guessing. With no quiet words, about one walk in three
+  leaves the corner in doubt. Without asking Cleo at the first corner, 2 to 5 in 100 leave your own
+  grief in doubt.
+- **Should `bids` show the speaking order?** Here it doesn't, though three habits depend on it. It
+  also shows a raise only as what's left of it at the corners that follow.
+- **Should a lone `p` be a pass?** Here it is, so that one stray key and Enter walks a block.
 - **Is replaying a walk cheating?** Here it's allowed. A walk's number is on its first screen, so
   you can learn your grief by finishing that walk in another run.
 
@@ -30,7 +35,9 @@
 - If several people aren't ready, the one who needs longest drops out, and in a tie it isn't you.
 - The crowd is seen leaving only after the right corner has gone by.
 - After the call, you're asked at which corner you were ready. Your answer doesn't change the ending.
-- A raise that isn't your true need counts as a lie, and gets its reason too.
-- Quitting after the call still tells the reasons. Quitting before it doesn't.
+- A raise that isn't your true need counts as one lie, however long it stands, and gets its reason.
+- A musician's reason describes their habit, and not each bid. Royal says that he took two off even
+  if he only needed one.
+- Quitting after the call still tells the reasons. Quitting before it doesn't, and nor does Ctrl-C.
 - The next walk has the next number. Nothing is saved between runs.
 - Within a run, a musician tells all four of their memories before repeating one.

@@ -26,45 +26,43 @@ This gives walk 7 away:
 
 ## What's proved
 
-- **Every walk can be read.** On every deal, one way of playing (src/reader.stet) calls the right
-  corner and works out your own grief. It's given only the bids, the tells and three quiet words,
-  and src/careful_walk.stet is proved to make just the moves that it chooses. It reads them as
-  data, and not from the screen.
-- **The call is judged rightly.** It's too soon exactly when someone, you included, isn't ready.
-  Whoever needs longest drops out, and in a tie it isn't you. It's too late, and the crowd is
-  leaving, exactly when everyone was ready a corner before, and the verdict counts the blocks since
-  they first were. The scene that's printed for a verdict is only tested.
+The proofs are about the game's rules and numbers. That a line you type makes the move you meant,
+and that the screen puts the result into the right words, is only tested.
+
+- **Every walk can be read.** One way of playing (src/reader.stet) always calls the right corner and
+  works out your own grief, from just the bids, the tells and three quiet words. It spends those on
+  Cleo, Miss Odile and Junie, at the first three corners. Spent otherwise, they may not be enough.
+- **The call is judged rightly.** It's too soon exactly when someone, you included, isn't ready, and
+  whoever needs longest drops out. It's too late, and the crowd is leaving, exactly when everyone
+  was ready a corner before. A late call is told how many blocks late it was.
 - **The habits hold.** At every corner of every walk, after any raises, each bid and each tell is
-  exactly what src/habits.stet says, so a tell never misleads. That the `habits` page says the
-  same, and that a tell is printed when it's shown, is only tested.
-- **A quiet word gets the true need,** and a walk has no more than three. Printing that need, and a
-  memory with it, is only tested.
-- **No answer before the call depends on a grief that you can't see.** Two games that have shown you
-  the same things, and use the same choice of wording, answer any line in the same words, whatever
-  their numbers and griefs. Only the next corner's bids, the crowd or a quiet word can tell them
-  apart. This leaves out a walk's first screen, and a hint that's worked out from what you've
-  already seen. Those are only tested.
-- **Every lie is found.** The list that's made for each person, you included, has every bid or raise
-  that wasn't their true need, and nothing else. Printing it, with its reason, is only tested.
+  exactly what src/habits.stet says, so a tell never misleads. That the `habits` page says the same
+  is only tested.
+- **A quiet word gets the true need,** and a walk has no more than three.
+- **Until the call, griefs show only in the bids, the tells, the quiet words and the crowd.** Where
+  those are the same, two walks answer you alike, apart from a choice of wording that's made by the
+  walk's number. This leaves out a walk's first screen, and it wouldn't stop the game from working
+  out a hint from what you've seen. Those are only tested.
+- **Every lie is found.** The list that's made for each person has every bid that wasn't their true
+  need, and nothing else. Yours has your raises.
 - **A slip costs nothing.** A line that isn't understood as an allowed move leaves the whole game as
-  it was, and an allowed move is never ignored. No raise runs past the end of the street. Which
-  lines are understood as which moves is only tested.
+  it was, and an allowed move is never ignored. No raise runs past the end of the street.
 - **No walk's number and no typed line can crash the game,** short of running out of memory. Every
   number gives a deal of the kind that these proofs cover.
 
-The compiler also checks that the code which describes the street is handed no griefs, and that only
-src/game.stet turns a walk's number into its deal (package.stet). No rule rests on a check at run
-time.
+The compiler also checks that only src/game.stet turns a walk's number into its deal (package.stet).
+No rule rests on a check at run time.
 
 ## What's only tested
 
 - All the words that are printed: that each scene, memory and reason belongs to the right person,
   and has the right numbers in it. On generated walks, the corners, the `bids` table and the game's
-  answers are compared whole, so that nothing can be slipped into them.
+  answers are compared whole, and what the call's scene says about who was ready is checked.
 - That the screen shows enough to win by. A script wins 500 walks of the built program from the
   screen alone, by the words of `habits`.
 - Understanding what you type, including every one-letter slip in six typical moves.
-- That the reasons are told once however you go on from the call, and not at all if you leave before.
+- That the reasons are told once when you guess, pass, quit or end the input after the call, and not
+  at all if you leave before it.
 - That no corner is a safe guess, that the speaking order varies, and that five ways of taking the
   band at its word usually lose.
 
