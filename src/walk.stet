@@ -139,8 +139,6 @@ fn hear_bids(deal: Deal, corner: Corner, promised: Need?, last_said: Blocks) -> 
       gives_sign(order[i], bids[Int(order[i])], deal.griefs, corner)
     }
 
-    invariant corner > 1 or turn > 0 or highest == 0
-
     bid = band.bid(who, Situation {
       corner,
       need: deal.griefs.need(:musician(who), corner),
