@@ -2,22 +2,16 @@
 
 ## Open questions about the spec
 
-- **Does a raise bind you?** The spec doesn't say what a raise does. Here it's a promise: you can't
-  call until those blocks are walked. In return, those whom it covers can stop fibbing.
-- **Does a quiet word use up your turn?** Here it doesn't, but there's only one at each corner.
-- **Does "careful reading" include the quiet words?** Here it does. A player who wastes them, or
-  raises past the right corner, may be left guessing. With no quiet words, about one walk in three
-  leaves the corner in doubt. Without asking Cleo at the first corner, 2 to 5 in 100 leave your own
-  grief in doubt.
-- **Should `bids` show the speaking order?** Here it doesn't, though three habits depend on it. It
-  also shows a raise only as what's left of it at the corners that follow.
-- **Should a lone `p` be a pass?** Here it is, so that one stray key and Enter walks a block.
-- **Is replaying a walk cheating?** Here it's allowed. A walk's number is on its first screen, so
-  you can learn your grief by finishing that walk in another run.
+- **What does `regulars` say after a guest walk?** Walks without guests keep their words, but "the
+  same five people" would be untrue there, and a run that began with `--guests` has never met Cleo.
+  So that one screen says that the regulars are back, and repeats the hints at their habits.
 
 ## Rules that must always hold
 
-1. If I read carefully, I can find the right corner and my own grief on every walk, without luck.
+These hold with the regulars, and with every band that has guests.
+
+1. I can find the right corner and my own grief on every walk, without luck, from the screen, three
+   quiet words and my raises.
 2. The street dances only when I call at the first corner where everyone is ready, me included.
    Any sooner, someone who wasn't ready drops out. Any later, the crowd has gone.
 3. Each musician's habit is the same on every walk, and a tell never misleads me.
@@ -30,7 +24,9 @@
 
 - The street has ten corners. Each person is ready somewhere from the 2nd to the 8th, and the right
   corner is never before the 4th. At the 10th you can't walk on.
-- The speaking order changes at each corner, but Cleo always opens the first.
+- The speaking order changes at each corner, but Cleo or Tasha always opens the first.
+- A raise binds you: you can't call until its blocks are walked.
+- A quiet word doesn't end your turn, and there's one to a corner.
 - Nobody overhears a quiet word, so it changes no later bid.
 - If several people aren't ready, the one who needs longest drops out, and in a tie it isn't you.
 - The crowd is seen leaving only after the right corner has gone by.
@@ -39,5 +35,25 @@
 - A musician's reason describes their habit, and not each bid. Royal says that he took two off even
   if he only needed one.
 - Quitting after the call still tells the reasons. Quitting before it doesn't, and nor does Ctrl-C.
-- The next walk has the next number. Nothing is saved between runs.
-- Within a run, a musician tells all four of their memories before repeating one.
+- The next walk has the next number. `yes` keeps its kind, and `guests` or `regulars` chooses one.
+  Nothing is saved between runs.
+- A number always gives the same walk of each kind, and may be replayed. Its guest walk is dealt
+  apart from its walk with the regulars, so one doesn't give the other away.
+- Within a run, a musician tells all four of their memories before repeating one, across both kinds
+  of walk.
+- `bids` shows each corner's speaking order, and each raise as it was made.
+- A lone `p` is a pass.
+- A guest walk has Royal, Junie and Tasha, with any two of Miss Odile, Desmond, Yvette and
+  Mr. Alcide. The six bands come up about equally, and are no clue to the right corner.
+- Tasha bids the gap between the corner where she's ready and the one where you are ready, even once
+  both have gone by. She takes your arm exactly when yours is the later.
+- Yvette bids the true need of the musician just before her, and has no tell. She never opens a
+  corner, and at the first she never follows Royal.
+- Mr. Alcide speaks last, and bids none. When what's left of your raise is enough for him, even at
+  the corner where it runs out, he tells the truth and strums. With no raise standing he never does.
+- Every guest walk's first screen hints at the habits of its five, and says why the missing regulars
+  aren't playing. `habits` gives just those five.
+- Nobody who's absent bids, plays in a scene, drops out or is listed at the repast, though Miss Odile
+  always asks her question there.
+- Asking for someone who's absent says so and costs nothing, even with no quiet word to spend.
+- Guests answer to their names and instruments, and Mr. Alcide with or without "Mr" or "Mr.".
