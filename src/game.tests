@@ -25,6 +25,14 @@ test "looking back at the bids or the habits costs nothing" {
   expect game == sample_game()
 }
 
+test "looking back shows who spoke when" {
+  var game = Game(7)
+  answer = play(edit game, ["pass", "bids"])
+  expect answer.contains("Cleo 8* 6* Royal 5 4 Junie 5 6 Miss Odile 5 4 Desmond 1 0")
+  expect answer.contains("Corner 1: Cleo, Desmond, Royal, Miss Odile, Junie Corner 2:")
+  expect answer.contains("Corner 2: Cleo, Junie, Royal, Miss Odile, Desmond Your move")
+}
+
 test "a slip or a refused move changes nothing" {
   var game = sample_game()
   _ = play(edit game, ["raise 5", "ask junie"])

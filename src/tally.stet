@@ -24,6 +24,13 @@ pub fn table_of(rounds: [Round]) -> Text {
     if round.truth is some(truth) {
       text += "  At corner {round.corner}, {truth.who.called} truly needed {truth.need}.\n"
     }
+
+    if round.raised is some(blocks) { text += "  At corner {round.corner}, you raised {blocks}.\n" }
+  }
+
+  text += "\n  Speaking order\n"
+  for round in rounds {
+    text += "  Corner {round.corner}: {round.order.map(who => who.called).join(", ")}\n"
   }
 
   text + "\n"

@@ -1,7 +1,7 @@
 import ./deal { Deal }
 import ./sample { Step, unwrapped, walk_after, walk_with }
 
-test "the table has each bid, tell and truth so far" {
+test "the table has each bid, tell, truth, raise and speaking order so far" {
   var walk = walk_with()
   _ = walk.challenge(:cleo)
   walk.raise(5)
@@ -16,14 +16,16 @@ test "the table has each bid, tell and truth so far" {
     "",
     "  * Cleo at your shoulder, Royal polishing, or Junie at his handkerchief.",
     "  At corner 1, Cleo truly needed 2.",
+    "  At corner 1, you raised 5.",
+    "",
+    "  Speaking order",
+    "  Corner 1: Cleo, Royal, Junie, Miss Odile, Desmond",
+    "  Corner 2: Cleo, Royal, Junie, Miss Odile, Desmond",
     "",
   ]
 }
 
-test "after any walk, the table has just the bids, tells and truths that were heard" (
-  deal: Deal,
-  steps: List<Step>,
-) {
+test "after any walk, the table has just what was seen and heard" (deal: Deal, steps: List<Step>) {
   rounds = walk_after(deal, steps).rounds()
   var expected = "Corner"
   for walked in 0..rounds.size { expected += " {walked + 1}" }
@@ -40,9 +42,17 @@ test "after any walk, the table has just the bids, tells and truths that were he
 
   expected += " * Cleo at your shoulder, Royal polishing, or Junie at his handkerchief."
   for walked, round in rounds {
-    who = round.truth?.who else continue
-    need = max(deal.griefs.musicians[Int(who)] - walked - 1, 0)
-    expected += " At corner {walked + 1}, {who.called} truly needed {need}."
+    if round.truth?.who is some(who) {
+      need = max(deal.griefs.musicians[Int(who)] - walked - 1, 0)
+      expected += " At corner {walked + 1}, {who.called} truly needed {need}."
+    }
+
+    if round.raised is some(blocks) { expected += " At corner {walked + 1}, you raised {blocks}." }
+  }
+
+  expected += " Speaking order"
+  for walked, order in deal.orders[..rounds.size] {
+    expected += " Corner {walked + 1}: {order.map(who => who.called).join(", ")}"
   }
 
   expect unwrapped(table_of(rounds)) == expected
