@@ -33,6 +33,12 @@ test "looking back shows who spoke when" {
   expect answer.contains("Corner 2: Cleo, Junie, Royal, Miss Odile, Desmond Your move")
 }
 
+test "a lone p is a pass, and the help says so" {
+  var short = sample_game(), long = sample_game()
+  expect short.answer("p") == long.answer("pass")
+  expect play(edit short, ["help"]).contains("A lone 'p' is a pass")
+}
+
 test "a slip or a refused move changes nothing" {
   var game = sample_game()
   _ = play(edit game, ["raise 5", "ask junie"])

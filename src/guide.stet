@@ -31,7 +31,7 @@ pub fn another_walk() -> Text {
 }
 
 pub const help = """
-    pass      Walk one more slow block.
+    pass      Walk one more slow block. A lone 'p' is a pass too.
     raise N   Top the last bid, and walk on. You can't call until those N blocks
               are walked. But when the leader asks for enough, people have less
               reason to fib.
