@@ -48,3 +48,23 @@ test "the speaking order is drawn afresh at each corner" {
 
   expect repeats < 40  // By chance, 1 in 120 of the 1,800 pairs would match.
 }
+
+// Stands for all of the first thousand deals, so that a change to any one of them shows.
+fn fingerprint() -> Int {
+  var total = 0
+  for number in 0..1000 {
+    deal = Deal.numbered(u32(number))
+    var facts: List<Int> = [deal.griefs.leader]
+    for grief in deal.griefs.musicians { facts.push(grief) }
+    for order in deal.orders {
+      for who in order { facts.push(Int(who)) }
+    }
+
+    for fact in facts { total = (total * 31 + fact) % 1_000_000_007 }
+  }
+
+  total
+}
+
+// Players pass numbers on to their friends, so a later version has to deal them the same way.
+test "the numbered walks keep their deals" { expect fingerprint() == 378447109 }
