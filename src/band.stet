@@ -9,6 +9,26 @@ pub table Musician | called: Str  | instrument: Str {
   desmond          | "Desmond"    | "sax"
 }
 
+// The five who walk together.
+pub table Band | members: [Musician; 5] {
+  regulars     | [:cleo, :royal, :junie, :odile, :desmond]
+}
+
+// A place among a band's members. Griefs, bids and speaking orders go by seat, so whoever is absent
+// can't have any.
+pub type Seat = Int where 0 <= it < 5
+
+pub const seats: [Seat; 5] = [0, 1, 2, 3, 4]
+
+pub fn Band.has(self, who: Musician) -> Bool { @members.has(who) }
+
+pub fn Band.seat_of(self, who: Musician) -> Seat {
+  proved require @has(who)
+  claim every seat in 0..5 { (@members[seat] == who) == (seat == result) }
+
+  @members.find(who) else panic("{who.called} is in the band")
+}
+
 pub const last_corner = 10
 
 pub type Corner = Int where 1 <= it <= last_corner

@@ -1,6 +1,6 @@
-// What's settled before a walk begins: everyone's grief, and who speaks when.
+// What's settled before a walk begins: who walks, everyone's grief, and who speaks when.
 import random
-import ./band { Corner, Musician, Need, last_corner }
+import ./band { Band, Corner, Musician, Need, Seat, last_corner, seats }
 
 pub const earliest_ready = 2
 pub const latest_ready = 8
@@ -13,31 +13,42 @@ pub type Grief = Int where earliest_ready <= it <= latest_ready
 
 pub type Person = leader | musician(Musician)
 
-pub type Order = [Musician; 5] where Musician.all.all(who => it.has(who))
+pub type Order = [Seat; 5] where seats.all(seat => it.has(seat))
 
-pub data Griefs { leader: Grief, musicians: [Grief; 5] }
+pub data Griefs { band: Band, leader: Grief, musicians: [Grief; 5] }
 
 // Cleo opens the bidding at the first corner. Nobody has asked for the leader yet, so she's sure to
 // carry the leader's grief there, and that's what makes it possible to read on every walk.
 pub data Deal { griefs: Griefs, orders: [Order; last_corner] }
-  where orders[0][0] == :cleo and griefs.right_corner() >= earliest_right_corner
+  where griefs.band.members[orders[0][0]] == :cleo
+    and griefs.right_corner() >= earliest_right_corner
+
+pub fn Griefs.has(self, person: Person) -> Bool { person is not :musician(who) or @band.has(who) }
 
 pub fn Griefs.of(self, person: Person) -> Grief {
+  proved require @has(person)
+
   match person {
     :leader => @leader
-    :musician(who) => @musicians[Int(who)]
+    :musician(who) => @musicians[@band.seat_of(who)]
   }
 }
 
-pub fn Griefs.need(self, person: Person, corner: Corner) -> Need { max(@of(person) - corner, 0) }
+pub fn Griefs.need(self, person: Person, corner: Corner) -> Need {
+  proved require @has(person)
+
+  max(@of(person) - corner, 0)
+}
 
 // Whoever needs the longest. In a tie, a musician comes before the leader.
 pub fn Griefs.deepest(self) -> Person {
-  claim every person: Person { @of(person) <= @of(result) }
+  claim @has(result)
+  claim @leader <= @of(result) and every grief in @musicians { grief <= @of(result) }
   claim (result is :leader) == every grief in @musicians { grief < @leader }
 
   var deepest = Person.leader
-  for at, who in Musician.all {
+  for at, who in @band.members {
+    invariant @has(deepest)
     invariant @leader <= @of(deepest) and every i in 0..at { @musicians[i] <= @of(deepest) }
 
     if @of(:musician(who)) >= @of(deepest) { deepest = :musician(who) }
@@ -60,7 +71,7 @@ pub fn Deal.numbered(number: u32) -> Deal {
   claim terminates
 
   var rng = random.new(number)
-  griefs = draw_griefs(edit rng)
+  griefs = draw_griefs(edit rng, :regulars)
   var orders: [Order; last_corner] = [draw_order(edit rng); last_corner]
   for edit order in orders[1..] { order = draw_order(edit rng) }
   orders[0] = with_cleo_first(orders[0])
@@ -68,9 +79,10 @@ pub fn Deal.numbered(number: u32) -> Deal {
 }
 
 // The right corner is drawn first. The largest of six free draws would nearly always be a late one.
-fn draw_griefs(edit rng: random.Rng) -> Griefs {
+fn draw_griefs(edit rng: random.Rng, band: Band) -> Griefs {
   right_corner = rng.between(earliest_right_corner, latest_ready)
   var griefs = Griefs {
+    band,
     leader: rng.between(earliest_ready, right_corner - 1),
     musicians: [earliest_ready; 5],
   }
@@ -84,7 +96,7 @@ fn draw_griefs(edit rng: random.Rng) -> Griefs {
 }
 
 fn draw_order(edit rng: random.Rng) -> Order {
-  var order = Musician.all
+  var order = seats
   rng.shuffle(edit order)
 
   // allow(slow-guard): there are only five musicians
@@ -92,8 +104,8 @@ fn draw_order(edit rng: random.Rng) -> Order {
 }
 
 fn with_cleo_first(order: Order) -> Order {
-  var moved: [Musician; 5] = order
-  moved.swap(0, order.find(:cleo) else panic("every order has Cleo in it"))
+  var moved: [Seat; 5] = order
+  moved.swap(0, order.find(Band.regulars.seat_of(:cleo)) else panic("every order has Cleo in it"))
 
   // allow(slow-guard): there are only five musicians
   moved

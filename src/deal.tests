@@ -24,13 +24,13 @@ test "anyone may speak at any turn, but Cleo opens the first corner" {
   var seen = Set<(Int, Int, Musician)>()
   for number in 0..200 {
     for at, order in Deal.numbered(u32(number)).orders {
-      for turn, who in order { seen.add((at + 1, turn, who)) }
+      for turn, seat in order { seen.add((at + 1, turn, Band.regulars.members[seat])) }
     }
   }
 
   for corner in 1..=last_corner {
     for turn in 0..5 {
-      for who in Musician.all {
+      for who in Band.regulars.members {
         expect seen.has((corner, turn, who)) == (corner > 1 or (turn == 0) == (who == :cleo))
       }
     }
@@ -57,7 +57,7 @@ fn fingerprint() -> Int {
     var facts: List<Int> = [deal.griefs.leader]
     for grief in deal.griefs.musicians { facts.push(grief) }
     for order in deal.orders {
-      for who in order { facts.push(Int(who)) }
+      for seat in order { facts.push(Int(deal.griefs.band.members[seat])) }
     }
 
     for fact in facts { total = (total * 31 + fact) % 1_000_000_007 }

@@ -72,7 +72,7 @@ test "the street dances at the right corner, and at no other" {
 test "on any walk, what the scene says about who was ready is true" (deal: Deal) {
   corner: Corner = each(1..=10)
   (_, text) = called_at(Walk(deal), corner)
-  waiting = Musician.all.filter(who => deal.griefs.musicians[Int(who)] > corner)
+  waiting = deal.griefs.band.members.filter(who => deal.griefs.of(:musician(who)) > corner)
   is_leader_waiting = deal.griefs.leader > corner
   is_everyone_ready = waiting.is_empty() and not is_leader_waiting
   expect text.contains("You had counted everybody but yourself.")

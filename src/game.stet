@@ -36,10 +36,11 @@ spec fn Game.allows(self, command: Command) -> Bool {
   match (@stage, command) {
     (_, :quit) => true
     (:walking, :pass) => round.corner < last_corner
-    (:walking, :raise(some(blocks))) => blocks > round.bids[Int(round.order[4])].blocks
+    (:walking, :raise(some(blocks))) => blocks > round.bids[round.order[4]].blocks
       and blocks > promised
       and round.corner + blocks <= last_corner
-    (:walking, :ask(some(:musician(_)))) => @walk.words_left > 0 and round.truth is none
+    (:walking, :ask(some(:musician(who)))) =>
+      round.band.has(who) and @walk.words_left > 0 and round.truth is none
     (:walking, :call) => promised == 0
     (:guessing(_), :number(corner)) => 1 <= corner <= last_corner
     (:guessing(_), :pass) => true
@@ -55,7 +56,7 @@ pub fn Game.answer(edit self, line: Str) -> Text {
   claim if old @stage is not :over { identical(self, old self) == not is_move }
 
   reply = match command.parse(line) {
-    some(:bids) => tally.table_of(@walk.rounds())
+    some(:bids) => tally.table_of(@walk.round.band, @walk.rounds())
     some(:habits) => guide.habits()
     some(:help) => guide.help
     some(:quit) => @leave()

@@ -148,7 +148,7 @@ fn expected_answer(edit walk: Walk, edit memories: Memories, number: u32, step: 
     }
     :ask(who) => {
       _ = walk.challenge(who)
-      need = max(Deal.numbered(number).griefs.musicians[Int(who)] - walk.round.corner, 0)
+      need = max(Deal.numbered(number).griefs.of(:musician(who)) - walk.round.corner, 0)
       street.truth(who, walk.round, need) + memories.tell(who) + street.prompt(walk.view())
     }
   }
@@ -179,7 +179,7 @@ test "walk after walk, each answer is about the walk that's being played, and sa
 
       expect game.answer(line_for(step)) == "\n" + expected
       expect game.answer("bids")
-        == "\n" + tally.table_of(walk.rounds()) + street.prompt(walk.view())
+        == "\n" + tally.table_of(walk.round.band, walk.rounds()) + street.prompt(walk.view())
     }
 
     while walk.round.blocks_owed() > 0 {

@@ -31,6 +31,6 @@ test "the page doesn't promise a tell from whoever opens a corner with nothing t
   )
   var walk = Walk(Deal.numbered(u32(number)))
   pass_until(edit walk, 4)
-  expect walk.round.order[0] == who and not walk.round.bid_of(who).shows_tell
+  expect walk.round.speakers()[0] == who and not walk.round.bid_of(who).shows_tell
   expect unwrapped(habits()).contains(exception)
 }

@@ -11,11 +11,11 @@ pub spec fn are_kept(round: Round, griefs: Griefs, carried_over: Int) -> Bool {
 
 // Whether the musician who speaks at this turn bids, and shows a tell, just as the page says.
 pub spec fn is_kept(round: Round, turn: Turn, griefs: Griefs, carried_over: Int) -> Bool {
-  who = round.order[turn]
-  bid = round.bids[Int(who)]
-  need = max(griefs.musicians[Int(who)] - round.corner, 0)
+  seat = round.order[turn]
+  bid = round.bids[seat]
+  need = max(griefs.musicians[seat] - round.corner, 0)
   yours = max(griefs.leader - round.corner, 0)
-  says_no_more(bid) and match who {
+  says_no_more(bid) and match griefs.band.members[seat] {
     :cleo if yours > 0 and has_nobody_asked(round, turn, yours) =>
       bid.blocks == need + yours and bid.shows_tell
     :royal if need > 0 and has_nobody_asked(round, turn, need) =>
@@ -26,7 +26,7 @@ pub spec fn is_kept(round: Round, turn: Turn, griefs: Griefs, carried_over: Int)
     }
     :odile if not is_raise_enough(round, yours) => is_plain(bid, max(need, yours + 1))
     :desmond if not is_raise_enough(round, need) => {
-      at_first = griefs.musicians[Int(who)] - 1
+      at_first = griefs.musicians[seat] - 1
       is_plain(bid, max(at_first - 2 * (round.corner - 1), 0))
     }
     else => is_plain(bid, need)
@@ -45,13 +45,13 @@ spec fn is_plain(bid: Bid, blocks: Int) -> Bool { bid.blocks == blocks and not b
 // Whether nobody ahead of this turn, counting the leader, has asked for that many blocks.
 pub spec fn has_nobody_asked(round: Round, turn: Int, blocks: Int) -> Bool {
   (round.promised is not some(promised) or promised < blocks) and every ahead in 0..5 {
-    ahead >= turn or round.bids[Int(round.order[ahead])].blocks < blocks
+    ahead >= turn or round.bids[round.order[ahead]].blocks < blocks
   }
 }
 
 pub spec fn last_spoken(round: Round, turn: Int, carried_over: Int) -> Int {
   if 1 <= turn <= 5 {
-    round.bids[Int(round.order[turn - 1])].blocks
+    round.bids[round.order[turn - 1]].blocks
   } else {
     round.promised else carried_over
   }

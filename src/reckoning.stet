@@ -29,17 +29,21 @@ pub fn judge(guess: Corner, griefs: Griefs) -> Text {
 fn said_by(person: Person, round: Round) -> Int? {
   match person {
     :leader => Int(try round.raised)
-    :musician(who) => Int(round.bid_of(who).blocks)
+    :musician(who) => if round.band.has(who) { Int(round.bid_of(who).blocks) } else { none }
   }
 }
 
 fn lie_in(round: Round, person: Person, griefs: Griefs) -> Lie? {
+  proved require griefs.has(person)
+
   said = try said_by(person, round)
   needed = griefs.need(person, round.corner)
   if said == needed { none } else { Lie { corner: round.corner, said, needed } }
 }
 
 fn lies_of(person: Person, ending: Ending) -> List<Lie> {
+  proved require ending.griefs.has(person)
+
   // No lie is left out.
   claim every round in ending.rounds {
     if spoken(person, round) is some(said) and said != truly_needed(person, round, ending.griefs) {
@@ -61,18 +65,20 @@ fn lies_of(person: Person, ending: Ending) -> List<Lie> {
 
 // These two repeat `said_by` and `Griefs.need`, so that a slip there can't change the claims too.
 spec fn spoken(person: Person, round: Round) -> Int? {
-  if person is :musician(who) { round.bids[Int(who)].blocks } else { round.raised }
+  :musician(who) = person else return round.raised
+  round.bids[try round.band.members.find(who)].blocks
 }
 
 spec fn truly_needed(person: Person, round: Round, griefs: Griefs) -> Int {
-  grief = if person is :musician(who) { griefs.musicians[Int(who)] } else { griefs.leader }
+  seat = if person is :musician(who) { griefs.band.members.find(who) } else { none }
+  grief = if seat is some(at) { griefs.musicians[at] } else { griefs.leader }
   max(grief - round.corner, 0)
 }
 
 // `number` is the walk's, which picks among each musician's reasons.
 pub fn tell(ending: Ending, number: u32) -> Text {
   var text = heading("What everybody needed")
-  for who in Musician.all { text += confession(:musician(who), ending, number) }
+  for who in ending.griefs.band.members { text += confession(:musician(who), ending, number) }
   text
     + confession(:leader, ending, number)
     + paragraphs(
@@ -81,6 +87,8 @@ pub fn tell(ending: Ending, number: u32) -> Text {
 }
 
 fn confession(person: Person, ending: Ending, number: u32) -> Text {
+  proved require ending.griefs.has(person)
+
   subject = if person is :musician(who) { "{who.called} was" } else { "You were" }
   title = "{subject} ready at corner {ending.griefs.of(person)}"
   lies = lies_of(person, ending)

@@ -10,7 +10,7 @@ test "every false bid is listed under its owner, with a reason" (
   var walk = Walk(deal)
   pass_until(edit walk, corner)
   sections = tell(walk.call(), number).split_text("\n\n")
-  for at, who in Musician.all {
+  for at, who in deal.griefs.band.members {
     grief = deal.griefs.musicians[at]
     var listed = ""
     for walked, round in walk.rounds() {
@@ -116,7 +116,7 @@ test "a leader who asked for too little and then too much hears both reasons" {
 test "Miss Odile says whether your guess was early, right or late" {
   guess: Corner = each(1..=10)
   leader: Grief = each(2..=8)
-  reply = judge(guess, Griefs { leader, musicians: [4, 5, 6, 7, 8] })
+  reply = judge(guess, Griefs { band: :regulars, leader, musicians: [4, 5, 6, 7, 8] })
   expect reply.contains("You needed longer") == (guess < leader)
   expect reply.contains("That's the one") == (guess == leader)
   expect reply.contains("Sooner than that") == (guess > leader)

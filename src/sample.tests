@@ -1,6 +1,6 @@
 // Walks for tests: one that's simple enough to work out by hand, and generated ones.
-import ./band { Musician, Need }
-import ./deal { Deal, Grief, Griefs }
+import ./band { Band, Musician, Need, seats }
+import ./deal { Deal, Grief, Griefs, Order }
 import ./walk { Walk }
 
 // The band always speaks in this order: Cleo, Royal, Junie, Miss Odile, Desmond.
@@ -12,8 +12,14 @@ pub fn walk_with(
   odile: Grief = 2,
   desmond: Grief = 5,
 ) -> Walk {
-  griefs = Griefs { leader, musicians: [cleo, royal, junie, odile, desmond] }
-  Walk(Deal { griefs, orders: [Musician.all; 10] })
+  griefs = Griefs { band: :regulars, leader, musicians: [cleo, royal, junie, odile, desmond] }
+  Walk(Deal { griefs, orders: [seats; 10] })
+}
+
+pub fn order_of(band: Band, speakers: [Musician; 5]) -> Order {
+  var order = seats
+  for turn, who in speakers { order[turn] = band.seat_of(who) }
+  order
 }
 
 pub fn pass_until(edit walk: Walk, corner: Int) {

@@ -53,8 +53,9 @@ const route: [Place; last_corner] = [
 pub fn place_name(round: Round) -> Str { route[round.corner - 1].name }
 
 pub fn corner(view: View, wording: Wording) -> Text {
-  proved require not view.round.bid_of(:odile).shows_tell
-    and not view.round.bid_of(:desmond).shows_tell
+  proved require every seat, who in view.round.band.members {
+    if who is :odile | :desmond { not view.round.bids[seat].shows_tell }
+  }
 
   round = view.round
   var sight = copy route[round.corner - 1].sight
@@ -72,8 +73,8 @@ pub fn corner(view: View, wording: Wording) -> Text {
     text += bid_line("You, cornet", blocks, remark)
   }
 
-  for who in round.order {
-    bid = round.bid_of(who)
+  for seat in round.order {
+    (who, bid) = (round.band.members[seat], round.bids[seat])
     gesture = gestures.describe(who, bid, wording + round.corner)
     text += bid_line("{who.called}, {who.instrument}", bid.blocks, gesture)
   }
@@ -110,6 +111,7 @@ pub fn refused(refusal: Refusal, round: Round) -> Text {
     :raise_too_small | :raise_past_the_gate => raise_range(round)
     :blocks_owed =>
       "You gave your word, and still owe {counted(round.blocks_owed(), "slow block")}."
+    :absent(who) => "{who.called} isn't walking today."
     :no_words_left => "You have no quiet words left. You'll have to go by what you see."
     :word_spent_here => "There's only time for one quiet word at a corner."
   })
@@ -129,6 +131,8 @@ pub fn raise_range(round: Round) -> Text {
 }
 
 pub fn truth(who: Musician, round: Round, need: Need) -> Text {
+  proved require round.band.has(who)
+
   said = round.bid_of(who).blocks
   answer = "\"{capitalized(prose.number_words[need])}"
   paragraphs(

@@ -59,8 +59,8 @@ test "a corner shows the place, the crowd and each bid with its gesture, and not
     expected += " You, cornet {round.blocks_owed()} Your raise still stands."
   }
 
-  for who in round.order {
-    bid = round.bids[Int(who)]
+  for seat in round.order {
+    (who, bid) = (deal.griefs.band.members[seat], round.bids[seat])
     gesture = gestures.describe(who, bid, wording + round.corner)
     expected += " {who.called}, {who.instrument} {bid.blocks} {gesture}"
   }

@@ -1,8 +1,8 @@
 // A table of all that the player has seen and heard, so that reading the band isn't a memory test.
-import ./band { Musician }
+import ./band { Band }
 import ./walk { Round }
 
-pub fn table_of(rounds: [Round]) -> Text {
+pub fn table_of(band: Band, rounds: [Round]) -> Text {
   var text = row("Corner", rounds.map(round => "{round.corner} "))
   if rounds.any(round => round.promised is not none) {
     text += row("You", rounds.map(round => if round.promised is some(blocks) {
@@ -12,9 +12,9 @@ pub fn table_of(rounds: [Round]) -> Text {
     }))
   }
 
-  for who in Musician.all {
+  for seat, who in band.members {
     text += row(who.called, rounds.map(round => {
-      bid = round.bid_of(who)
+      bid = round.bids[seat]
       "{bid.blocks}{if bid.shows_tell { "*" } else { " " }}"
     }))
   }
@@ -30,7 +30,7 @@ pub fn table_of(rounds: [Round]) -> Text {
 
   text += "\n  Speaking order\n"
   for round in rounds {
-    text += "  Corner {round.corner}: {round.order.map(who => who.called).join(", ")}\n"
+    text += "  Corner {round.corner}: {round.speakers().map(who => who.called).join(", ")}\n"
   }
 
   text + "\n"

@@ -5,7 +5,7 @@ test "the table has each bid, tell, truth, raise and speaking order so far" {
   var walk = walk_with()
   _ = walk.challenge(:cleo)
   walk.raise(5)
-  expect table_of(walk.rounds()).lines() == [
+  expect table_of(:regulars, walk.rounds()).lines() == [
     "  Corner       1    2",
     "  You               4",
     "  Cleo         6*   1",
@@ -26,13 +26,14 @@ test "the table has each bid, tell, truth, raise and speaking order so far" {
 }
 
 test "after any walk, the table has just what was seen and heard" (deal: Deal, steps: List<Step>) {
+  band = deal.griefs.band
   rounds = walk_after(deal, steps).rounds()
   var expected = "Corner"
   for walked in 0..rounds.size { expected += " {walked + 1}" }
   promises = rounds.filter_map(round => round.promised)
   if not promises.is_empty() { expected += " You" }
   for blocks in promises { expected += " {blocks}" }
-  for at, who in Musician.all {
+  for at, who in band.members {
     expected += " {who.called}"
     for round in rounds {
       expected += " {round.bids[at].blocks}"
@@ -43,7 +44,7 @@ test "after any walk, the table has just what was seen and heard" (deal: Deal, s
   expected += " * Cleo at your shoulder, Royal polishing, or Junie at his handkerchief."
   for walked, round in rounds {
     if round.truth?.who is some(who) {
-      need = max(deal.griefs.musicians[Int(who)] - walked - 1, 0)
+      need = max(deal.griefs.musicians[band.seat_of(who)] - walked - 1, 0)
       expected += " At corner {walked + 1}, {who.called} truly needed {need}."
     }
 
@@ -52,8 +53,8 @@ test "after any walk, the table has just what was seen and heard" (deal: Deal, s
 
   expected += " Speaking order"
   for walked, order in deal.orders[..rounds.size] {
-    expected += " Corner {walked + 1}: {order.map(who => who.called).join(", ")}"
+    expected += " Corner {walked + 1}: {order.map(seat => band.members[seat].called).join(", ")}"
   }
 
-  expect unwrapped(table_of(rounds)) == expected
+  expect unwrapped(table_of(band, rounds)) == expected
 }

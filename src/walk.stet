@@ -1,6 +1,6 @@
 // The rules of one walk. Whoever holds a Walk can learn its griefs by trying the call, so code that
 // mustn't know them is given only a View or the rounds.
-import ./band { Bid, Blocks, Corner, Musician, Need, Situation, last_corner }
+import ./band { Band, Bid, Blocks, Corner, Musician, Need, Seat, Situation, last_corner }
 import ./deal { Deal, Griefs, Order, Person }
 import ./habits
 
@@ -11,17 +11,24 @@ pub data Truth { who: Musician, need: Need }
 
 // All that was said at one corner.
 pub data Round {
+  band: Band,
   corner: Corner,
   promised: Need?,  // what's left of an earlier raise, which is the leader's opening bid
   order: Order,
-  bids: [Bid; 5],  // in the order of Musician.all
+  bids: [Bid; 5],  // by seat
   truth: Truth? = none,
   raised: Need? = none,
 }
 
-pub fn Round.bid_of(self, who: Musician) -> Bid { @bids[Int(who)] }
+pub fn Round.bid_of(self, who: Musician) -> Bid {
+  proved require @band.has(who)
 
-pub fn Round.last_bid(self) -> Blocks { @bid_of(@order[4]).blocks }
+  @bids[@band.seat_of(who)]
+}
+
+pub fn Round.speakers(self) -> List<Musician> { @order.map(seat => @band.members[seat]) }
+
+pub fn Round.last_bid(self) -> Blocks { @bids[@order[4]].blocks }
 
 // The blocks that the leader has promised, and that haven't been walked yet.
 pub fn Round.blocks_owed(self) -> Need { @promised else 0 }
@@ -47,6 +54,7 @@ pub type Walk {
   // Every truth was paid for with a quiet word.
   claim @earlier.sum(round => round.words_spent()) + @round.words_spent() + @words_left
     == quiet_words
+  claim @round.band == @deal.griefs.band
   claim is_readable(@round.bids, @deal.griefs, @round.corner)
   // No promise can leave the leader stuck at the gate, unable to walk on or to call.
   claim @round.blocks_owed() <= @round.blocks_to_gate()
@@ -63,25 +71,30 @@ pub type Walk {
 spec fn follows(round: Round, before: Round?, griefs: Griefs) -> Bool {
   opaque
   (owed, carried_over) = match before {
-    some(last) => (last.raised else last.promised else 0, last.bids[Int(last.order[4])].blocks)
+    some(last) => (last.raised else last.promised else 0, last.bids[last.order[4]].blocks)
     none => (0, 0)
   }
 
-  (round.promised else -1) == owed - 1
+  round.band == griefs.band
+    and (round.promised else -1) == owed - 1
     and habits.are_kept(round, griefs, carried_over)
-    and if round.truth is some(truth) {
-      truth.need == max(griefs.musicians[Int(truth.who)] - round.corner, 0)
-    }
+    and if round.truth is some(truth) { is_true_need(truth.who, truth.need, griefs, round.corner) }
+}
+
+spec fn is_true_need(who: Musician, need: Int, griefs: Griefs, corner: Int) -> Bool {
+  griefs.band.has(who) and every seat in 0..5 {
+    if griefs.band.members[seat] == who { need == max(griefs.musicians[seat] - corner, 0) }
+  }
 }
 
 // The signs in one corner's bids that a careful reader can always count on.
 spec fn is_readable(bids: [Bid; 5], griefs: Griefs, corner: Corner) -> Bool {
-  Musician.all.all(who => gives_sign(who, bids[Int(who)], griefs, corner))
+  every seat in 0..5 { gives_sign(seat, bids[seat], griefs, corner) }
 }
 
-spec fn gives_sign(who: Musician, bid: Bid, griefs: Griefs, corner: Corner) -> Bool {
-  need = griefs.need(:musician(who), corner)
-  match who {
+spec fn gives_sign(seat: Seat, bid: Bid, griefs: Griefs, corner: Corner) -> Bool {
+  need = max(griefs.musicians[seat] - corner, 0)
+  match griefs.band.members[seat] {
     :royal => (bid.blocks == 0 and not bid.shows_tell) == (need == 0)
     :cleo => corner > 1 or bid.blocks == need + griefs.leader - 1
     :desmond => corner > 1 or bid.blocks == need
@@ -95,6 +108,7 @@ pub type Refusal =
   | raise_too_small
   | raise_past_the_gate
   | blocks_owed
+  | absent(Musician)
   | no_words_left
   | word_spent_here
 
@@ -117,7 +131,13 @@ fn hear_bids(deal: Deal, corner: Corner, promised: Need?, last_said: Blocks) -> 
   proved require corner > 1 or promised is none
   claim is_readable(result.bids, deal.griefs, corner)
   claim habits.are_kept(result, deal.griefs, last_said)
-  claim result == Round { corner, promised, order: deal.orders[corner - 1], bids: result.bids }
+  claim result == Round {
+    band: deal.griefs.band,
+    corner,
+    promised,
+    order: deal.orders[corner - 1],
+    bids: result.bids,
+  }
 
   order = deal.orders[corner - 1]
   var bids = [Bid { blocks: 0 }; 5], highest: Blocks = promised else 0
@@ -126,8 +146,8 @@ fn hear_bids(deal: Deal, corner: Corner, promised: Need?, last_said: Blocks) -> 
     every j in 0..i { order[i] != order[j] }
   }
 
-  for turn, who in order {
-    spec so_far = Round { corner, promised, order, bids }
+  for turn, seat in order {
+    spec so_far = Round { band: deal.griefs.band, corner, promised, order, bids }
 
     invariant every i in 0..turn { habits.is_kept(so_far, i, deal.griefs, last_said) }
     invariant last == habits.last_spoken(so_far, turn, last_said)
@@ -135,10 +155,9 @@ fn hear_bids(deal: Deal, corner: Corner, promised: Need?, last_said: Blocks) -> 
       (highest < blocks) == (blocks > 0 and habits.has_nobody_asked(so_far, turn, blocks))
     }
 
-    invariant every i in 0..turn {
-      gives_sign(order[i], bids[Int(order[i])], deal.griefs, corner)
-    }
+    invariant every i in 0..turn { gives_sign(order[i], bids[order[i]], deal.griefs, corner) }
 
+    who = deal.griefs.band.members[seat]
     bid = band.bid(who, Situation {
       corner,
       need: deal.griefs.need(:musician(who), corner),
@@ -148,12 +167,12 @@ fn hear_bids(deal: Deal, corner: Corner, promised: Need?, last_said: Blocks) -> 
       last,
     })
 
-    bids[Int(who)] = bid
+    bids[seat] = bid
     highest = max(highest, bid.blocks)
     last = bid.blocks
   }
 
-  Round { corner, promised, order, bids }
+  Round { band: deal.griefs.band, corner, promised, order, bids }
 }
 
 pub fn Walk.rounds(self) -> List<Round> { @earlier + [@round] }
@@ -216,11 +235,11 @@ proof fn raise_changes_nothing_said(round: Round, raised: Need?, before: Round?,
 
 // Spends a quiet word on one musician's bid. Nobody else hears, so no later bid changes.
 pub fn Walk.challenge(edit self, who: Musician) -> Need {
-  claim succeeds == (old @words_left > 0 and old @round.truth is none)
+  claim succeeds == (old @round.band.has(who) and old @words_left > 0 and old @round.truth is none)
   claim if fails {
     identical(self, old self)
   } else {
-    result == max(@griefs().musicians[Int(who)] - @round.corner, 0)
+    is_true_need(who, result, @griefs(), @round.corner)
       and @words_left == old @words_left - 1
       and @earlier == old @earlier
       and @round == Round { ..old @round, truth: Truth { who, need: result } }
@@ -228,6 +247,7 @@ pub fn Walk.challenge(edit self, who: Musician) -> Need {
 
   claim @deal == old @deal
 
+  if not @round.band.has(who) { fail Refusal.absent(who) }
   if @words_left == 0 { fail Refusal.no_words_left }
   if @round.truth is not none { fail Refusal.word_spent_here }
   need = @deal.griefs.need(:musician(who), @round.corner)
@@ -266,12 +286,15 @@ pub fn Walk.call(self) -> Ending {
     result.griefs == @griefs() and result.rounds == @earlier + [@round]
   }
 
-  // Nobody who was ready drops out.
-  claim if succeeds and result.verdict is :too_soon(person) { @griefs().of(person) > corner }
+  // Nobody who was ready, or absent, drops out.
+  claim if succeeds and result.verdict is :too_soon(person) {
+    @griefs().has(person) and @griefs().of(person) > corner
+  }
 
   // It's whoever needs longest, and in a tie it isn't the leader.
   claim if succeeds and result.verdict is :too_soon(person) {
-    is_everyone_ready(@griefs(), @griefs().of(person))
+    @griefs().has(person)
+      and is_everyone_ready(@griefs(), @griefs().of(person))
       and (person is :leader) == every grief in @griefs().musicians { grief < @griefs().leader }
   }
 

@@ -1,4 +1,4 @@
-import ./sample { pass_until, walk_with }
+import ./sample { order_of, pass_until, walk_with }
 
 fn numbers(walk: Walk) -> List<Int> { walk.round.bids.map(bid => Int(bid.blocks)) }
 
@@ -21,7 +21,7 @@ test "the bids at each corner follow from the griefs and from what was said befo
 
 test "when Junie speaks first, he echoes the corner before" {
   var deal = walk_with().deal
-  deal.orders[1] = [:junie, :royal, :cleo, :odile, :desmond]
+  deal.orders[1] = order_of(:regulars, [:junie, :royal, :cleo, :odile, :desmond])
   var walk = Walk(deal)
   walk.pass()
   expect walk.round.bid_of(:junie).blocks == 4
@@ -84,7 +84,7 @@ test "there's no calling until the promised blocks are walked" {
 
 test "when Junie speaks first after a raise, he echoes the leader" {
   var deal = walk_with().deal
-  deal.orders[1] = [:junie, :royal, :cleo, :odile, :desmond]
+  deal.orders[1] = order_of(:regulars, [:junie, :royal, :cleo, :odile, :desmond])
   var walk = Walk(deal)
   walk.raise(7)
   expect walk.round.bid_of(:junie).blocks == 6
