@@ -1,4 +1,4 @@
-// The five musicians, and the habit by which each turns a true need into a bid. A habit depends on
+// The musicians, and the habit by which each turns a true need into a bid. A habit depends on
 // nothing but its Situation, which is why it holds from walk to walk.
 
 pub table Musician | called: Str  | instrument: Str {
@@ -7,11 +7,14 @@ pub table Musician | called: Str  | instrument: Str {
   junie            | "Junie"      | "drum"
   odile            | "Miss Odile" | "clarinet"
   desmond          | "Desmond"    | "sax"
+  tasha            | "Tasha"      | "trumpet"
 }
 
-// The five who walk together.
-pub table Band | members: [Musician; 5] {
-  regulars     | [:cleo, :royal, :junie, :odile, :desmond]
+// The five who walk together. Whoever is listed first opens the first corner. A band with guests is
+// named for the two who join Tasha, Royal and Junie.
+pub table Band  | members: [Musician; 5] {
+  regulars      | [:cleo, :royal, :junie, :odile, :desmond]
+  odile_desmond | [:tasha, :royal, :junie, :odile, :desmond]
 }
 
 // A place among a band's members. Griefs, bids and speaking orders go by seat, so whoever is absent
@@ -39,11 +42,16 @@ pub type Need = Int where 0 <= it < last_corner
 // A number that's said aloud. The largest is two people's needs together.
 pub type Blocks = Int where 0 <= it < 2 * last_corner
 
+// How many corners after a musician the leader is ready. It's negative if the leader is ready
+// first.
+pub type Lag = Int where -last_corner < it < last_corner
+
 // What a musician knows when it's their turn to bid.
 pub data Situation {
   corner: Corner,
   need: Need,
   leader_need: Need,
+  leader_lag: Lag,
   promised: Need?,  // what's left of the leader's raise, if one stands
   highest: Blocks,  // the highest bid so far at this corner, counting the leader's
   last: Blocks,     // the last number that anyone said, even at the corner before
@@ -76,8 +84,15 @@ pub fn bid(who: Musician, situation: Situation) -> Bid {
   claim if who is :odile { result.blocks >= situation.need }
   claim if who is :desmond { result.blocks <= situation.need }
 
-  // Once the leader has asked for enough for them both, nobody but the echo has a reason to fib.
-  claim if who is not :junie and situation.promised is some(promised) {
+  // Tasha's bid and her tell, taken together, say just how much later than her you're ready.
+  claim if who is :tasha {
+    situation.leader_lag == (if result.shows_tell { result.blocks } else { -result.blocks })
+      and result.shows_tell == (situation.leader_lag > 0)
+  }
+
+  // Once the leader has asked for enough for them both, nobody has a reason to fib, except those
+  // whose bids were never about their own need.
+  claim if who is not :junie | :tasha and situation.promised is some(promised) {
     if max(situation.need, situation.leader_need) <= promised <= situation.highest {
       result.blocks == situation.need
     }
@@ -89,6 +104,7 @@ pub fn bid(who: Musician, situation: Situation) -> Bid {
     :junie => echo(situation)
     :odile => ask_for_one_more(situation)
     :desmond => hurry(situation)
+    :tasha => mind_the_gap(situation)
   }
 }
 
@@ -118,6 +134,11 @@ fn ask_for_one_more(situation: Situation) -> Bid {
 fn hurry(situation: Situation) -> Bid {
   if situation.raise_covers(situation.need) { return Bid { blocks: situation.need } }
   Bid { blocks: max(situation.need - (situation.corner - 1), 0) }
+}
+
+// Tasha bids the blocks that one of you would walk alone, and takes your arm if that would be you.
+fn mind_the_gap(situation: Situation) -> Bid {
+  Bid { blocks: situation.leader_lag.abs(), shows_tell: situation.leader_lag > 0 }
 }
 
 fn Situation.raise_covers(self, need: Need) -> Bool {

@@ -2,6 +2,7 @@ const opening = Situation {
   corner: 1,
   need: 4,
   leader_need: 3,
+  leader_lag: -1,
   promised: none,
   highest: 0,
   last: 0,
@@ -41,4 +42,11 @@ test "Desmond starts true and counts down twice as fast, unless a raise covers h
   expect bid(:desmond, Situation { ..opening, corner: 4, need: 1 }) == Bid { blocks: 0 }
   expect bid(:desmond, Situation { ..opening, corner: 2, need: 3, promised: 2 }).blocks == 2
   expect bid(:desmond, Situation { ..opening, corner: 2, need: 3, promised: 3 }).blocks == 3
+}
+
+test "Tasha bids the gap, whatever has been asked for, and takes your arm if you're the later" {
+  heard = Situation { ..opening, promised: each<Need?>(none, 9), highest: each(0, 9) }
+  expect bid(:tasha, Situation { ..heard, leader_lag: 2 }) == Bid { blocks: 2, shows_tell: true }
+  expect bid(:tasha, Situation { ..heard, leader_lag: 0 }) == Bid { blocks: 0 }
+  expect bid(:tasha, Situation { ..heard, leader_lag: -3 }) == Bid { blocks: 3 }
 }

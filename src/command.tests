@@ -5,6 +5,7 @@ test "each musician answers to their own name and instrument" {
     (["junie", "drum"], Musician.junie),
     (["odile", "clarinet"], Musician.odile),
     (["desmond", "sax"], Musician.desmond),
+    (["tasha", "trumpet"], Musician.tasha),
   )
 
   for name in names {

@@ -17,10 +17,10 @@ pub type Order = [Seat; 5] where seats.all(seat => it.has(seat))
 
 pub data Griefs { band: Band, leader: Grief, musicians: [Grief; 5] }
 
-// Cleo opens the bidding at the first corner. Nobody has asked for the leader yet, so she's sure to
-// carry the leader's grief there, and that's what makes it possible to read on every walk.
+// Cleo or Tasha opens the bidding at the first corner. Nobody has asked for the leader yet, so Cleo
+// is sure to carry the leader's grief there, and that's what makes it possible to read.
 pub data Deal { griefs: Griefs, orders: [Order; last_corner] }
-  where griefs.band.members[orders[0][0]] == :cleo
+  where griefs.band.members[orders[0][0]] is :cleo | :tasha
     and griefs.right_corner() >= earliest_right_corner
 
 pub fn Griefs.has(self, person: Person) -> Bool { person is not :musician(who) or @band.has(who) }

@@ -1,5 +1,5 @@
 // Describes what happens when the leader calls the change.
-import ./band { Blocks, Musician }
+import ./band { Band, Blocks, Musician }
 import ./prose { counted, heading, paragraphs }
 import ./walk { Ending }
 
@@ -10,21 +10,36 @@ pub fn outcome(ending: Ending) -> Text {
   match ending.verdict {
     :too_soon(:leader) => heading("Too soon") + call + paragraphs(leader_drops_out(ending))
     :too_soon(:musician(who)) => heading("Too soon") + call + paragraphs(drops_out(who))
-    :just_right => heading("The whole street dances") + call + paragraphs(dance)
+    :just_right => heading("The whole street dances") + call + paragraphs(dance(ending.griefs.band))
     :too_late(blocks) => heading("Too late") + call + paragraphs(empty_street(blocks))
   }
 }
 
-const dance = """
-  Royal comes in underneath like a river, and "Didn't He Ramble" goes up with all six of you inside
-  it. Every umbrella opens at once. The barber is dancing. The ladies in white are dancing. Men who
-  were his worst students in 1985 are buckjumping on top of somebody's porch, and somebody is up
-  there with them.
+fn dance(band: Band) -> Text {
+  choruses = if band is :regulars {
+    "Miss Odile takes a chorus with tears running into her smile. Cleo and Desmond answer her together."
+  } else {
+    band.members.filter_map(who => chorus(who)).join(" ")
+  }
 
-  Miss Odile takes a chorus with tears running into her smile. Cleo and Desmond answer her together.
-  Nobody was hurried and nobody was kept waiting, and for one whole chorus you would swear there's a
-  second cornet, just behind the beat, where he always was.
   """
+    Royal comes in underneath like a river, and "Didn't He Ramble" goes up with all six of you inside
+    it. Every umbrella opens at once. The barber is dancing. The ladies in white are dancing. Men who
+    were his worst students in 1985 are buckjumping on top of somebody's porch, and somebody is up
+    there with them.
+
+    {choruses} Nobody was hurried and nobody was kept waiting, and for one whole chorus you would
+    swear there's a second cornet, just behind the beat, where he always was.
+    """
+}
+
+// Royal and Junie have had their moment already, and Cleo only walks with the regulars.
+table chorus(who: Musician) -> Str? {
+  :tasha                    => "Tasha points her bell at the sky, and out comes his phrasing, breath for breath."
+  :odile                    => "Miss Odile takes a chorus with tears running into her smile."
+  :desmond                  => "Desmond plays as if he had never been away."
+  :cleo or :royal or :junie => none
+}
 
 fn leader_drops_out(ending: Ending) -> Text {
   called_at = ending.rounds.size
@@ -66,6 +81,11 @@ fn drops_out(who: Musician) -> Str {
     :desmond => """
       When the chorus comes around to the sax, there's nobody in it. Desmond has slipped off down a
       side street, toward where he parked. He didn't want to be any trouble.
+      """
+    :tasha => """
+      Tasha gets the trumpet as far as her lips. Then she sees the hearse turn the corner without
+      her, and she's running after it in her good shoes, calling for her Pawpaw to wait. The tune
+      goes on with nobody to answer you.
       """
   }
 }

@@ -1,6 +1,6 @@
 import ./band { Corner }
 import ./deal { Deal }
-import ./sample { pass_until, unwrapped, walk_with }
+import ./sample { pass_until, unwrapped, walk_of, walk_with }
 import ./walk { Walk }
 
 // The heading, and the scene that follows the call itself.
@@ -17,6 +17,7 @@ test "when one musician isn't ready, the scene is theirs and names nobody else" 
     (walk_with(junie: 8), Musician.junie, "unhooks the drum"),
     (walk_with(odile: 8), Musician.odile, "doesn't raise her clarinet"),
     (walk_with(desmond: 8), Musician.desmond, "comes around to the sax"),
+    (walk_of(:odile_desmond, 5, [8, 6, 4, 2, 5]), Musician.tasha, "in her good shoes"),
   )
 
   (title, text) = called_at(walk, 7)
@@ -87,4 +88,13 @@ test "on any walk, what the scene says about who was ready is true" (deal: Deal)
   if not is_everyone_ready {
     expect Musician.all.all(who => waiting.has(who) or not text.contains(who.called))
   }
+}
+
+test "everyone who walks has a part in the dance, and nobody else" {
+  band = each(Band.all)
+  var walk = walk_of(band)
+  pass_until(edit walk, 6)
+  text = unwrapped(outcome(walk.call()))
+  expect text.contains("The whole street dances")
+  for who in Musician.all { expect text.contains(who.called) == band.has(who) }
 }

@@ -57,7 +57,7 @@ pub fn Game.answer(edit self, line: Str) -> Text {
 
   reply = match command.parse(line) {
     some(:bids) => tally.table_of(@walk.round.band, @walk.rounds())
-    some(:habits) => guide.habits()
+    some(:habits) => guide.habits(@walk.round.band)
     some(:help) => guide.help
     some(:quit) => @leave()
     some(command) => @obey(command)
@@ -112,7 +112,7 @@ fn Game.move(edit self, command: Command) -> Text {
       street.truth(who, @walk.round, need) + @memories.tell(who)
     }
     :ask(some(:leader)) => paragraphs("You're fine. You've been telling everybody so all morning.")
-    :ask(none) => paragraphs("Ask whom? There's Cleo, Royal, Junie, Miss Odile and Desmond.")
+    :ask(none) => street.ask_whom(@walk.round.band)
     :call => {
       ending = @walk.call()
       @stage = :guessing(ending)

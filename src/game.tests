@@ -1,5 +1,5 @@
-import ./band { Musician }
-import ./sample { Step, unwrapped, walk_after, walk_with }
+import ./band { Band, Musician }
+import ./sample { Step, unwrapped, walk_after, walk_of, walk_with }
 
 fn sample_game() -> Game { Game { ..Game(0), walk: walk_with() } }
 
@@ -47,6 +47,21 @@ test "a slip or a refused move changes nothing" {
     each("", "pas", "call", "raise", "raise 1", "raise 99", "ask", "ask me", "ask cleo", "help")
   )
   expect game == before
+}
+
+test "asking for someone who's absent says so, and costs nothing" {
+  (band, line, absent) = each(
+    (Band.odile_desmond, "ask cleo", "Cleo"),
+    (Band.odile_desmond, "ask trombone", "Cleo"),
+    (Band.regulars, "ask tasha", "Tasha"),
+  )
+
+  var game = Game { ..Game(0), walk: walk_of(band) }
+  before = copy game
+  expect play(edit game, [line]).starts_with("{absent} isn't walking today.")
+  expect game == before
+  expect play(edit game, ["ask royal"]).starts_with("You fall in beside Royal.")
+  expect play(edit game, [line]).starts_with("{absent} isn't walking today.")
 }
 
 test "after the call, the player is asked for their own grief, and then hears the reasons" {
@@ -220,19 +235,20 @@ test "leaving before the call gives nothing away" {
   expect cut_off.leave() == guide.farewell
 }
 
-test "help, a slip and asking about yourself get the same words on every walk" (
+test "help, a slip and asking about yourself get the same words on every walk of a band" (
   deal: Deal,
   steps: List<Step>,
   number: u32,
 ) {
   var game = Game { ..Game(number), walk: walk_after(deal, steps) }
+  [a, b, c, d, e] = deal.griefs.band.members.map(who => who.called) else panic("there are five")
   for (line, reply) in [
     ("help", guide.help),
-    ("habits", guide.habits()),
+    ("habits", guide.habits(deal.griefs.band)),
     ("pas", "Nobody quite caught that.\n\n"),
     ("yes", "Nobody quite caught that.\n\n"),
     ("raise", paragraphs(street.raise_range(game.walk.round))),
-    ("ask", "Ask whom? There's Cleo, Royal, Junie, Miss Odile and Desmond.\n\n"),
+    ("ask", "Ask whom? There's {a}, {b}, {c}, {d} and {e}.\n\n"),
     ("ask me", "You're fine. You've been telling everybody so all morning.\n\n"),
   ] {
     expect game.answer(line) == "\n" + reply + street.prompt(game.walk.view())

@@ -1,6 +1,6 @@
 // What each musician is seen doing as they bid. A tell is always worded around the same thing:
-// Royal's polishing, Junie's handkerchief, and Cleo at your shoulder. No other gesture may mention
-// those.
+// Royal's polishing, Junie's handkerchief, Cleo at your shoulder, and Tasha taking your arm. No
+// other gesture may mention those.
 import ./band { Bid, Musician }
 
 // `turn` picks among the wordings, so that the next corner gets the next one.
@@ -30,6 +30,12 @@ fn tells(who: Musician) -> Str {
       His hand has closed on his handkerchief.
       He folds his handkerchief, and refolds it.
       He says it down into his handkerchief.
+      """
+    :tasha => """
+      She takes your arm.
+      She takes your arm, and matches your step.
+      She changes hands on her horn and takes your arm.
+      She takes your arm without looking at you.
       """
     :odile | :desmond => panic("{who.called} has no tell")
   }
@@ -77,6 +83,13 @@ fn idle(who: Musician) -> Str {
       He reads the street sign like an old letter.
       He steps aside to let a child see.
       He loosens his tie.
+      """
+    :tasha => """
+      She has his way of standing, one foot out.
+      She blows a little air through her horn.
+      She straightens the picture pinned to her dress.
+      An aunt calls her name, and she waves.
+      She fingers a scale he gave her, up and back.
       """
   }
 }

@@ -3,9 +3,10 @@ test "a tell is described when it's shown, and at no other time" (turn: u8, show
   expect describe(:royal, bid, turn).contains("polish") == shows_tell
   expect describe(:junie, bid, turn).contains("handkerchief") == shows_tell
   expect describe(:cleo, bid, turn).contains("your shoulder") == shows_tell
+  expect describe(:tasha, bid, turn).contains("takes your arm") == shows_tell
 }
 
 test "no idle gesture could be taken for anyone's tell" {
   gestures = idle(each(Musician.all)).lower_ascii()
-  expect not ["polish", "handkerchief", "shoulder"].any(tell => gestures.contains(tell))
+  expect not ["polish", "handkerchief", "shoulder", "arm"].any(tell => gestures.contains(tell))
 }

@@ -1,4 +1,5 @@
 // What the player is told about the game.
+import ./band { Band, Musician }
 import ./prose { heading, paragraphs }
 
 pub const farewell = "Mind how you go.\n"
@@ -49,26 +50,50 @@ pub const help = """
   """
 
 // This has to say exactly what band.stet does, since a careful player will count on it.
-pub fn habits() -> Text {
+pub fn habits(band: Band) -> Text {
+  lead_in = if band is :regulars {
+    "You've played beside these people for years."
+  } else {
+    "You know all five, one way or another."
+  }
+
   paragraphs("""
-    You've played beside these people for years. When you stop and think:
+    {lead_in} When you stop and think:
 
-    Cleo, if you need any blocks and nobody ahead of her at a corner has asked for as many, adds
-    your blocks to her own, and comes up to your shoulder. Otherwise she tells the truth.
-
-    Royal, if he needs any blocks and nobody ahead of him at a corner has asked for as many, takes
-    two off, and polishes his horn. Otherwise he tells the truth. Nobody bids less than none.
-
-    Junie repeats the last number spoken, even yours, and even from the corner before. When it's
-    less than he needs, he reaches for his handkerchief.
-
-    Miss Odile bids one more than you need, even when you need none, unless her own need is greater.
-    If your raise is enough for you, she tells the truth. Her face never tells you a thing.
-
-    Desmond tells the truth at the first corner, and then counts down two for each block. If your
-    raise is enough for him, he tells the truth.
+    {band.members.map(who => habit(who)).join("\n\n")}
 
     What's left of your raise is the first bid at each corner, up to and including the one where it
     runs out.
     """)
+}
+
+fn habit(who: Musician) -> Str {
+  match who {
+    :cleo => """
+      Cleo, if you need any blocks and nobody ahead of her at a corner has asked for as many, adds
+      your blocks to her own, and comes up to your shoulder. Otherwise she tells the truth.
+      """
+    :royal => """
+      Royal, if he needs any blocks and nobody ahead of him at a corner has asked for as many, takes
+      two off, and polishes his horn. Otherwise he tells the truth. Nobody bids less than none.
+      """
+    :junie => """
+      Junie repeats the last number spoken, even yours, and even from the corner before. When it's
+      less than he needs, he reaches for his handkerchief.
+      """
+    :odile => """
+      Miss Odile bids one more than you need, even when you need none, unless her own need is
+      greater. If your raise is enough for you, she tells the truth. Her face never tells you a
+      thing.
+      """
+    :desmond => """
+      Desmond tells the truth at the first corner, and then counts down two for each block. If your
+      raise is enough for him, he tells the truth.
+      """
+    :tasha => """
+      Tasha opens the first corner. At every corner she bids the gap between the corner where she's
+      ready and the one where you're ready, even once both have gone by. She takes your arm when
+      yours is the later, and at no other time.
+      """
+  }
 }

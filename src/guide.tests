@@ -1,4 +1,3 @@
-import ./band { Musician }
 import ./deal { Deal }
 import ./sample { pass_until, unwrapped }
 import ./walk { Walk }
@@ -6,7 +5,7 @@ import ./walk { Walk }
 // The proofs hold the band to habits.stet, but nothing can prove what English says. If this fails,
 // see that the page, habits.stet and test/read_the_screen.py still agree before you change it.
 test "the habits page gives the rules that the band is proved to keep" {
-  expect unwrapped(habits()).contains(
+  expect unwrapped(habits(:regulars)).contains(
     each(
       "Cleo, if you need any blocks and nobody ahead of her at a corner has asked for as many, adds",
       "your blocks to her own, and comes up to your shoulder. Otherwise she tells the truth.",
@@ -32,5 +31,23 @@ test "the page doesn't promise a tell from whoever opens a corner with nothing t
   var walk = Walk(Deal.numbered(u32(number)))
   pass_until(edit walk, 4)
   expect walk.round.speakers()[0] == who and not walk.round.bid_of(who).shows_tell
-  expect unwrapped(habits()).contains(exception)
+  expect unwrapped(habits(:regulars)).contains(exception)
+}
+
+// Like the first test, this pins words that habits.stet and test/read_the_screen.py have to match.
+test "the habits page gives the rules that the guests are proved to keep" {
+  (who, rule) = each(
+    (Musician.tasha, "At every corner she bids the gap between the corner where she's ready and"),
+    (Musician.tasha, "the one where you're ready, even once both have gone by."),
+    (Musician.tasha, "She takes your arm when yours is the later, and at no other time."),
+  )
+
+  expect unwrapped(habit(who)).contains(rule)
+}
+
+test "the habits page has today's five, and names nobody else" {
+  (band, who) = (each(Band.all), each(Musician.all))
+  page = unwrapped(habits(band))
+  expect page.contains(unwrapped(habit(who))) == band.has(who)
+  expect page.contains(who.called) == band.has(who)
 }

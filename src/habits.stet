@@ -29,6 +29,11 @@ pub spec fn is_kept(round: Round, turn: Turn, griefs: Griefs, carried_over: Int)
       at_first = griefs.musicians[seat] - 1
       is_plain(bid, max(at_first - 2 * (round.corner - 1), 0))
     }
+    :tasha => {
+      hers = griefs.musicians[seat]
+      bid.blocks == max(hers, griefs.leader) - min(hers, griefs.leader)
+        and bid.shows_tell == (griefs.leader > hers)
+    }
     else => is_plain(bid, need)
   }
 }

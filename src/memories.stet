@@ -3,9 +3,9 @@ import ./band { Musician }
 import ./prose { Wording, paragraphs }
 
 // Each musician goes through all of their memories before telling one again.
-pub type Memories { next: [Size; 5] }
+pub type Memories { next: [Size; Musician.all.size] }
 
-pub fn Memories.new(start: Wording) -> Memories { Memories { next: [start; 5] } }
+pub fn Memories.new(start: Wording) -> Memories { Memories { next: [start; Musician.all.size] } }
 
 pub fn Memories.tell(edit self, who: Musician) -> Text {
   stories = stories_of(who).split_text("\n\n")
@@ -80,6 +80,19 @@ fn stories_of(who: Musician) -> Str {
 
       "I told him I'd quit playing and gone into air conditioning. He said, 'People need both.' Then
       he asked would I come look at his."
+      """
+    :tasha => """
+      "In the band room I had to call him Prof like everybody else, until three-fifteen. At
+      three-sixteen he was Pawpaw, and did I want a huckabuck."
+
+      "I cut my teeth on his mouthpiece. I mean really. Mama was horrified. He said he'd seen worse
+      embouchures on seniors."
+
+      "I picked trumpet over cornet just to be contrary. He looked it up and down for the longest,
+      and said, 'Well, it's family. We'll have to have it in the house.'"
+
+      "He walked me to kindergarten every morning, taking little steps so I could keep up. This past
+      year I was the one taking little steps. Neither of us brought it up."
       """
   }
 }

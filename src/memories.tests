@@ -14,6 +14,7 @@ test "each musician tells memories of their own" {
     (Musician.junie, ["phone book", "dropped a stick", "report card", "my rudiments"]),
     (Musician.odile, ["1968", "Algiers ferry", "my Walter", "potato salad"]),
     (Musician.desmond, ["box of reeds", "clothesline", "B flat", "air conditioning"]),
+    (Musician.tasha, ["huckabuck", "his mouthpiece", "to be contrary", "little steps"]),
   )
 
   var memories = Memories(0)

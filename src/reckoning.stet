@@ -179,5 +179,15 @@ fn reasons_of(who: Musician) -> Str {
       "I counted down double. I've been telling everybody how well I'm doing over there, and I
       wanted to look it. I have missed this street every day."
       """
+    :tasha => """
+      "I wasn't counting mine. I was counting the blocks that one of us would walk alone. He never
+      once let a child walk home from practice by themselves."
+
+      "People kept asking how I was, and I couldn't have told them. But I could see how far apart you
+      and me were, so I said that. You've got his horn. That makes you my people."
+
+      "He taught me to tune by listening to the gap between two horns, and never mind my own. So I
+      bid the gap between us. I wanted to do one thing today just how he showed me."
+      """
   }
 }

@@ -1,5 +1,6 @@
+import ./band { Band }
 import ./deal { Deal, Grief }
-import ./sample { Step, pass_until, unwrapped, walk_after, walk_with }
+import ./sample { Step, pass_until, unwrapped, walk_after, walk_of, walk_with }
 import ./walk { Walk }
 
 test "every false bid is listed under its owner, with a reason" (
@@ -49,14 +50,15 @@ table habit_words(who: Musician) -> [Text; 3] {
   :junie   => ["whatever the last person said", "if I said it too", "said what the last person said"]
   :odile   => ["asked for one more. They", "one more for lagniappe", "took your number and added his"]
   :desmond => ["counted two for every block", "taking off two a block", "counted down double"]
+  :tasha   => ["one of us would walk alone", "how far apart you and me", "bid the gap between us"]
 }
 
 test "each musician's lies come with a reason of their own" {
-  number = each(0..6)
-  var walk = walk_with()
+  (number, band) = (each(0..6), each(Band.all))
+  var walk = walk_of(band)
   pass_until(edit walk, 6)
   sections = tell(walk.call(), u32(number)).split_text("\n\n")
-  for at, who in Musician.all {
+  for at, who in band.members {
     section = unwrapped(sections[at + 1])
     expect section.starts_with("{who.called} was ready") and section.ends_with("\"")
     for other in Musician.all {

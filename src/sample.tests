@@ -12,8 +12,16 @@ pub fn walk_with(
   odile: Grief = 2,
   desmond: Grief = 5,
 ) -> Walk {
-  griefs = Griefs { band: :regulars, leader, musicians: [cleo, royal, junie, odile, desmond] }
-  Walk(Deal { griefs, orders: [seats; 10] })
+  walk_of(:regulars, leader, [cleo, royal, junie, odile, desmond])
+}
+
+// Any band, speaking in the order of its seats.
+pub fn walk_of(band: Band, leader: Grief = 5, musicians: [Grief; 5] = [3, 6, 4, 2, 5]) -> Walk {
+  Walk(Deal { griefs: Griefs { band, leader, musicians }, orders: [seats; 10] })
+}
+
+pub fn band_with(who: Musician) -> Band {
+  Band.all.first_where(band => band.has(who)) else panic("everyone is in some band")
 }
 
 pub fn order_of(band: Band, speakers: [Musician; 5]) -> Order {

@@ -1,5 +1,5 @@
 // Describes a walk in progress, from no more than the leader can see.
-import ./band { Musician, Need, last_corner }
+import ./band { Band, Musician, Need, last_corner }
 import ./gestures
 import ./prose { Wording, capitalized, counted, hanging, heading, paragraphs }
 import ./walk { Refusal, Round, View }
@@ -130,6 +130,11 @@ pub fn raise_range(round: Round) -> Text {
   "A raise has to top the last bid and your own, and end by the gate. Here you can say {choice}."
 }
 
+pub fn ask_whom(band: Band) -> Text {
+  names = band.members.map(who => who.called)
+  paragraphs("Ask whom? There's {names[..4].join(", ")} and {names[4]}.")
+}
+
 pub fn truth(who: Musician, round: Round, need: Need) -> Text {
   proved require round.band.has(who)
 
@@ -146,6 +151,7 @@ pub fn truth(who: Musician, round: Round, need: Need) -> Text {
           :junie => "{answer},\" he whispers. \"I didn't know we could say our own.\""
           :odile => "{answer}, if you mean me,\" she says, and gives you a long look."
           :desmond => "{answer},\" he says. \"But don't hold them up on my account.\""
+          :tasha => "{answer},\" she says. \"That's just mine, all by itself.\""
         }
       }
   )

@@ -1,5 +1,5 @@
 import ./deal { Deal }
-import ./sample { Step, pass_until, unwrapped, walk_after, walk_with }
+import ./sample { Step, band_with, pass_until, unwrapped, walk_after, walk_of, walk_with }
 
 test "a corner shows each bid in the order it was made" {
   var walk = walk_with()
@@ -33,7 +33,7 @@ test "when only one raise fits, it's offered alone" {
 }
 
 test "a quiet word is answered with the true number" (who: Musician) {
-  expect truth(who, walk_with().round, 3).contains("\"Three,")
+  expect truth(who, walk_of(band_with(who)).round, 3).contains("\"Three,")
   expect truth(:desmond, walk_with().round, 4).contains("\"Four, same as I said.\"")
 }
 
@@ -76,10 +76,11 @@ test "a quiet word gets the true number and no other, and owns up to a fib" {
     (Musician.junie, "we could say our own"),
     (Musician.odile, "if you mean me"),
     (Musician.desmond, "don't hold them up"),
+    (Musician.tasha, "just mine, all by itself"),
   )
 
   words = ["None", "One", "Two", "Three", "Four", "Five", "Six", "Seven"]
-  round = walk_with().round
+  round = walk_of(band_with(who)).round
   for need, word in words {
     text = unwrapped(truth(who, round, need))
     is_fib = round.bid_of(who).blocks != need
@@ -97,6 +98,7 @@ test "a refusal gives its own reason" {
     (Refusal.raise_too_small, "you can say 'raise 5', up to 'raise 8'."),
     (Refusal.raise_past_the_gate, "you can say 'raise 5', up to 'raise 8'."),
     (Refusal.blocks_owed, "still owe four slow blocks."),
+    (Refusal.absent(:tasha), "Tasha isn't walking today."),
     (Refusal.no_words_left, "no quiet words left."),
     (Refusal.word_spent_here, "one quiet word at a corner."),
   )

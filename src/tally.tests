@@ -41,7 +41,13 @@ test "after any walk, the table has just what was seen and heard" (deal: Deal, s
     }
   }
 
-  expected += " * Cleo at your shoulder, Royal polishing, or Junie at his handkerchief."
+  expected += if band is :regulars {
+    " * Cleo at your shoulder,"
+  } else {
+    " * Tasha taking your arm,"
+  }
+
+  expected += " Royal polishing, or Junie at his handkerchief."
   for walked, round in rounds {
     if round.truth?.who is some(who) {
       need = max(deal.griefs.musicians[band.seat_of(who)] - walked - 1, 0)

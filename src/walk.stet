@@ -98,6 +98,8 @@ spec fn gives_sign(seat: Seat, bid: Bid, griefs: Griefs, corner: Corner) -> Bool
     :royal => (bid.blocks == 0 and not bid.shows_tell) == (need == 0)
     :cleo => corner > 1 or bid.blocks == need + griefs.leader - 1
     :desmond => corner > 1 or bid.blocks == need
+    :tasha => griefs.leader
+      == griefs.musicians[seat] + if bid.shows_tell { bid.blocks } else { -bid.blocks }
     :junie | :odile => true
   }
 }
@@ -162,6 +164,7 @@ fn hear_bids(deal: Deal, corner: Corner, promised: Need?, last_said: Blocks) -> 
       corner,
       need: deal.griefs.need(:musician(who), corner),
       leader_need: deal.griefs.need(:leader, corner),
+      leader_lag: deal.griefs.leader - deal.griefs.musicians[seat],
       promised,
       highest,
       last,

@@ -1,4 +1,4 @@
-import ./sample { order_of, pass_until, walk_with }
+import ./sample { order_of, pass_until, walk_of, walk_with }
 
 fn numbers(walk: Walk) -> List<Int> { walk.round.bids.map(bid => Int(bid.blocks)) }
 
@@ -100,4 +100,13 @@ test "there are three quiet words, and one at each corner" {
   expect walk.challenge(:odile) == 0
   walk.pass()
   expect walk.challenge(:junie) fails :no_words_left
+}
+
+test "Tasha's gap is the same at every corner, even once you're both ready" {
+  (hers, yours, gap, takes_arm) = each((6, 6, 0, false), (7, 2, 5, false), (3, 5, 2, true))
+  var walk = walk_of(:odile_desmond, yours, [hers, 4, 4, 4, 4])
+  pass_until(edit walk, 10)
+  for round in walk.rounds() {
+    expect round.bid_of(:tasha) == Bid { blocks: gap, shows_tell: takes_arm }
+  }
 }
