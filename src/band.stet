@@ -17,6 +17,13 @@ pub table Band  | members: [Musician; 5] {
   odile_desmond | [:tasha, :royal, :junie, :odile, :desmond]
 }
 
+// The two kinds of walk.
+pub type Kind = regulars | guests
+
+pub fn Band.kind(self) -> Kind {
+  if self is :regulars { :regulars } else { :guests }
+}
+
 // A place among a band's members. Griefs, bids and speaking orders go by seat, so whoever is absent
 // can't have any.
 pub type Seat = Int where 0 <= it < 5

@@ -1,5 +1,5 @@
 // Understands what the player types.
-import ./band { Musician }
+import ./band { Kind, Musician }
 import ./deal { Person }
 import ./prose
 
@@ -11,6 +11,7 @@ pub type Command =
   | number(Int)
   | yes
   | no
+  | walk_with(Kind)
   | bids
   | habits
   | help
@@ -33,6 +34,8 @@ pub fn parse(line: Str) -> Command? {
     ["quit" | "exit"] => :quit
     ["yes" | "y" | "again"] => :yes
     ["no" | "n"] => :no
+    ["guests"] => :walk_with(:guests)
+    ["regulars"] => :walk_with(:regulars)
     [word] | ["corner", word] => :number(try parse_number(word))
     else => none
   }
@@ -64,4 +67,5 @@ expect parse("call") == :call
 expect parse("call royal") is none
 expect parse("corner six") == :number(6)
 expect parse("Y") == :yes
+expect parse("Guests") == :walk_with(:guests)
 expect parse("") is none

@@ -1,6 +1,6 @@
 // What's settled before a walk begins: who walks, everyone's grief, and who speaks when.
 import random
-import ./band { Band, Corner, Musician, Need, Seat, last_corner, seats }
+import ./band { Band, Corner, Kind, Musician, Need, Seat, last_corner, seats }
 
 pub const earliest_ready = 2
 pub const latest_ready = 8
@@ -12,6 +12,8 @@ const earliest_right_corner = 4
 pub type Grief = Int where earliest_ready <= it <= latest_ready
 
 pub type Person = leader | musician(Musician)
+
+pub type Turn = Int where 0 <= it < 5
 
 pub type Order = [Seat; 5] where seats.all(seat => it.has(seat))
 
@@ -64,19 +66,25 @@ pub fn Griefs.right_corner(self) -> Grief {
   @of(@deepest())
 }
 
-// The same number always gives the same walk.
-pub fn Deal.numbered(number: u32) -> Deal {
+// The same number and kind always give the same walk.
+pub fn Deal.numbered(number: u32, kind: Kind = :regulars) -> Deal {
   // Every number gives a deal, so the rules on Deal and Order never refuse one.
   claim never panics
   claim terminates
+  claim result.griefs.band.kind() == kind
 
-  var rng = random.new(number)
-  griefs = draw_griefs(edit rng, :regulars)
+  // Each kind has its own stream, so that one walk doesn't give away the other of its number.
+  var rng = random.stream(number, Int(kind))
+  band: Band = if kind is :regulars { :regulars } else { draw_guests(edit rng) }
+  griefs = draw_griefs(edit rng, band)
   var orders: [Order; last_corner] = [draw_order(edit rng); last_corner]
   for edit order in orders[1..] { order = draw_order(edit rng) }
-  orders[0] = with_cleo_first(orders[0])
+  orders[0] = with_seat_at(orders[0], 0, 0)
   Deal { griefs, orders }
 }
+
+// The regulars are listed first, and all the other bands have guests.
+fn draw_guests(edit rng: random.Rng) -> Band { Band.all[rng.between(1, Band.all.size - 1)] }
 
 // The right corner is drawn first. The largest of six free draws would nearly always be a late one.
 fn draw_griefs(edit rng: random.Rng, band: Band) -> Griefs {
@@ -103,9 +111,9 @@ fn draw_order(edit rng: random.Rng) -> Order {
   order
 }
 
-fn with_cleo_first(order: Order) -> Order {
+fn with_seat_at(order: Order, seat: Seat, turn: Turn) -> Order {
   var moved: [Seat; 5] = order
-  moved.swap(0, order.find(Band.regulars.seat_of(:cleo)) else panic("every order has Cleo in it"))
+  moved.swap(turn, order.find(seat) else panic("every order has every seat in it"))
 
   // allow(slow-guard): there are only five musicians
   moved

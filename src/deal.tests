@@ -1,5 +1,5 @@
-test "a number always gives the same walk" (number: u32) {
-  expect Deal.numbered(number) == Deal.numbered(number)
+test "a number always gives the same walk" (number: u32, kind: Kind) {
+  expect Deal.numbered(number, kind) == Deal.numbered(number, kind)
 }
 
 test "the right corner is the largest grief" (griefs: Griefs) {
@@ -7,17 +7,30 @@ test "the right corner is the largest grief" (griefs: Griefs) {
 }
 
 test "no corner is a safe guess, and anyone may be the last to be ready" {
-  var corners = Map<Int, Int>(), people = Map<Person, Int>()
+  kind = each(Kind.all)
+  var corners = Map<Int, Int>(), seats_last = Map<Seat?, Int>()
   for number in 0..1000 {
-    griefs = Deal.numbered(u32(number)).griefs
+    griefs = Deal.numbered(u32(number), kind).griefs
     corners.increment(griefs.right_corner())
-    people.increment(griefs.deepest())
+    seats_last.increment(
+      if griefs.deepest() is :musician(who) { griefs.band.seat_of(who) } else { none }
+    )
   }
 
   expect corners.keys().sorted() == [4, 5, 6, 7, 8]
   expect corners.all((_, walks) => 150 <= walks <= 250)
-  expect people.size == 6
-  expect people.all((person, walks) => walks >= if person is :leader { 230 } else { 100 })
+  expect seats_last.size == 6  // The leader has no seat.
+  expect seats_last.all((seat, walks) => walks >= if seat is none { 230 } else { 100 })
+}
+
+test "a walk with the regulars is no clue to the guest walk of its number" {
+  var matches = 0
+  for number in 0..1000 {
+    right_corner = Deal.numbered(u32(number), :regulars).griefs.right_corner()
+    if Deal.numbered(u32(number), :guests).griefs.right_corner() == right_corner { matches += 1 }
+  }
+
+  expect 150 <= matches <= 250  // By chance, one in five would match.
 }
 
 test "anyone may speak at any turn, but Cleo opens the first corner" {

@@ -1,5 +1,5 @@
 // The conversation with the player: one line in, and some whole lines out. It uses no ports.
-import ./band { Corner, last_corner }
+import ./band { Corner, Kind, last_corner }
 import ./command { Command }
 import ./deal { Deal }
 import ./finale
@@ -19,14 +19,15 @@ type Stage =
 
 pub type Game { number: u32, walk: Walk, memories: Memories, stage: Stage = :walking }
 
-pub fn Game.new(number: u32) -> Game {
-  Game { number, walk: Walk(Deal.numbered(number)), memories: Memories(wording_of(number)) }
+pub fn Game.new(number: u32, kind: Kind = :regulars) -> Game {
+  Game { number, walk: Walk(Deal.numbered(number, kind)), memories: Memories(wording_of(number)) }
 }
 
 pub fn Game.is_over(self) -> Bool { @stage is :over }
 
 pub fn Game.opening(self) -> Text {
-  guide.title(@number) + guide.introduction() + @corner() + @prompt()
+  band = @walk.round.band
+  guide.title(@number, band.kind()) + guide.introduction(band) + @corner() + @prompt()
 }
 
 // Whether a command is one that the rules let the player carry out just now.
@@ -44,7 +45,7 @@ spec fn Game.allows(self, command: Command) -> Bool {
     (:walking, :call) => promised == 0
     (:guessing(_), :number(corner)) => 1 <= corner <= last_corner
     (:guessing(_), :pass) => true
-    (:between_walks, :yes | :no) => true
+    (:between_walks, :yes | :walk_with(_) | :no) => true
     else => false
   }
 }
@@ -84,7 +85,8 @@ fn Game.obey(edit self, command: Command) -> Text {
     :walking => @move(command) catch Refusal(refusal) { street.refused(refusal, @walk.round) }
     :guessing(ending) => @guess(command, ending)
     :between_walks => match command {
-      :yes => @walk_again()
+      :yes => @walk_again(@walk.round.band.kind())
+      :walk_with(kind) => @walk_again(kind)
       :no => @leave()
       else => not_understood()
     }
@@ -133,11 +135,12 @@ fn Game.guess(edit self, command: Command, ending: Ending) -> Text {
   reaction + reckoning.tell(ending, @number)
 }
 
-fn Game.walk_again(edit self) -> Text {
+fn Game.walk_again(edit self, kind: Kind) -> Text {
+  last_band = @walk.round.band
   @number +%= 1  // After the last number, the walks start over.
-  @walk = Walk(Deal.numbered(@number))
+  @walk = Walk(Deal.numbered(@number, kind))
   @stage = :walking
-  guide.title(@number) + guide.another_walk() + @corner()
+  guide.title(@number, kind) + guide.another_walk(last_band, @walk.round.band) + @corner()
 }
 
 fn Game.corner(self) -> Text { street.corner(@walk.view(), wording_of(@number)) }
@@ -146,7 +149,7 @@ fn Game.prompt(self) -> Text {
   match @stage {
     :walking => street.prompt(@walk.view())
     :guessing(_) => "Name the corner, from 1 to {last_corner}, or pass.\n"
-    :between_walks => "Walk it again? Yes or no.\n"
+    :between_walks => "Walk it again? Yes, no, guests or regulars.\n"
     :over => ""
   }
 }

@@ -89,6 +89,26 @@ test "the next walk has fresh words and a fresh memory" {
   expect game.is_over()
 }
 
+test "the next number is walked with guests or regulars, and yes keeps the kind" {
+  var game = Game(7)
+  expect play(edit game, ["call", "pass", "guests"]).contains(": guest walk 8 ")
+  expect game.walk == Game(8, :guests).walk
+  expect play(edit game, ["call", "pass", "yes"]).contains(": guest walk 9 ")
+  expect game.walk == Game(9, :guests).walk
+  expect play(edit game, ["call", "pass", "regulars"]).contains(": walk 10 ")
+  expect game.walk == Game(10).walk
+}
+
+test "a memory isn't repeated when the kind of walk changes" (number: u32) {
+  var game = Game(number), told = Set<Text>()
+  for kind in ["guests", "regulars", "guests", "yes"] {
+    told.add(game.answer("ask junie").split_text("\n\n")[1])
+    _ = play(edit game, ["call", "pass", kind])
+  }
+
+  expect told.size == 4 and told.all(memory => memory.starts_with("\""))
+}
+
 test "there's a walk after the last number" {
   var game = Game(u32.max_value())
   expect play(edit game, ["call", "pass", "yes"]).contains("walk 0 ")
@@ -103,6 +123,7 @@ type Typed =
   | call
   | number(Small)
   | yes
+  | walk_with(Kind)
   | bids
   | habits
   | other(Text)
@@ -115,6 +136,7 @@ fn Typed.line(self) -> Text {
     :call => "call"
     :number(corner) => "{corner}"
     :yes => "yes"
+    :walk_with(kind) => kind.name
     :bids => "bids"
     :habits => "habits"
     :other(text) => text
@@ -127,9 +149,10 @@ fn is_tidy(text: Str) -> Bool {
 
 test "whatever is typed, the answer is whole lines that fit the screen" (
   number: u32,
+  kind: Kind,
   typed: List<Typed>,
 ) {
-  var game = Game(number)
+  var game = Game(number, kind)
   expect is_tidy(game.opening())
   for entry in typed {
     if game.is_over() { return }
@@ -137,10 +160,10 @@ test "whatever is typed, the answer is whole lines that fit the screen" (
   }
 }
 
-test "every corner of a walk to the gate fits the screen" (number: u32) {
-  var game = Game(number)
+test "every corner of a walk to the gate fits the screen" (number: u32, kind: Kind) {
+  var game = Game(number, kind)
   for _ in 1..last_corner { expect is_tidy(game.answer("pass")) }
-  for line in ["pass", "raise", "bids", "help", "call", "pass"] {
+  for line in ["pass", "raise", "bids", "habits", "help", "call", "pass"] {
     expect is_tidy(game.answer(line))
   }
 }
@@ -163,7 +186,10 @@ fn expected_answer(edit walk: Walk, edit memories: Memories, number: u32, step: 
     }
     :ask(who) => {
       _ = walk.challenge(who)
-      need = max(Deal.numbered(number).griefs.of(:musician(who)) - walk.round.corner, 0)
+      need = max(
+        Deal.numbered(number, walk.round.band.kind()).griefs.of(:musician(who)) - walk.round.corner,
+        0,
+      )
       street.truth(who, walk.round, need) + memories.tell(who) + street.prompt(walk.view())
     }
   }
@@ -180,13 +206,15 @@ fn line_for(step: Step) -> Text {
 // Each answer is compared whole, so nothing can be left out of one, or slipped in.
 test "walk after walk, each answer is about the walk that's being played, and says no more" (
   first: u32,
-  walks: [List<Step>; 3],
+  first_kind: Kind,
+  walks: [(List<Step>, Kind?); 3],
   guess: Corner,
 ) {
-  var game = Game(first), memories = Memories(Int(first) % 40), number = first
-  var walk = Walk(Deal.numbered(number))
-  expect game.opening() == guide.title(number) + guide.introduction() + screen_of(walk, number)
-  for steps in walks {
+  var game = Game(first, first_kind), memories = Memories(Int(first) % 40)
+  var number = first, kind = first_kind, walk = Walk(Deal.numbered(number, kind))
+  expect game.opening()
+    == guide.title(number, kind) + guide.introduction(walk.round.band) + screen_of(walk, number)
+  for (steps, chosen) in walks {
     for step in steps {
       expected = expected_answer(edit walk, edit memories, number, step) catch Refusal(refusal) {
         street.refused(refusal, walk.round) + street.prompt(walk.view())
@@ -212,12 +240,16 @@ test "walk after walk, each answer is about the walk that's being played, and sa
       == "\n"
         + reckoning.judge(guess, ending.griefs)
         + reckoning.tell(ending, number)
-        + "Walk it again? Yes or no.\n"
+        + "Walk it again? Yes, no, guests or regulars.\n"
 
     number +%= 1
-    walk = Walk(Deal.numbered(number))
-    expect game.answer("yes")
-      == "\n" + guide.title(number) + guide.another_walk() + screen_of(walk, number)
+    kind = chosen else kind
+    walk = Walk(Deal.numbered(number, kind))
+    expect game.answer(chosen?.name else "yes")
+      == "\n"
+        + guide.title(number, kind)
+        + guide.another_walk(ending.griefs.band, walk.round.band)
+        + screen_of(walk, number)
   }
 }
 
@@ -247,6 +279,8 @@ test "help, a slip and asking about yourself get the same words on every walk of
     ("habits", guide.habits(deal.griefs.band)),
     ("pas", "Nobody quite caught that.\n\n"),
     ("yes", "Nobody quite caught that.\n\n"),
+    ("guests", "Nobody quite caught that.\n\n"),
+    ("regulars", "Nobody quite caught that.\n\n"),
     ("raise", paragraphs(street.raise_range(game.walk.round))),
     ("ask", "Ask whom? There's {a}, {b}, {c}, {d} and {e}.\n\n"),
     ("ask me", "You're fine. You've been telling everybody so all morning.\n\n"),

@@ -1,12 +1,14 @@
 // What the player is told about the game.
-import ./band { Band, Musician }
+import ./band { Band, Kind, Musician }
 import ./prose { heading, paragraphs }
 
 pub const farewell = "Mind how you go.\n"
 
-pub fn title(number: u32) -> Text { heading("One More Slow Block: walk {number}") }
+pub fn title(number: u32, kind: Kind) -> Text {
+  heading("One More Slow Block: {if kind is :guests { "guest walk" } else { "walk" }} {number}")
+}
 
-pub fn introduction() -> Text {
+pub fn introduction(band: Band) -> Text {
   paragraphs("""
     Mr. Ambrose Guillory taught band in Treme for forty-one years, and everybody called him Prof.
     Today you lead the band behind his hearse, with his cornet in your hands. It falls to you to
@@ -16,19 +18,73 @@ pub fn introduction() -> Text {
     off what they truly need. Call at the first corner where nobody needs any. That includes you,
     and yours is the one grief you can't see. They can.
 
-    They all fib. Royal bids low out of pride, and polishes his horn when he does. Young Junie
-    echoes whoever spoke last. Your cousin Cleo and Miss Odile, who has buried two husbands, may bid
-    high to buy you time. Desmond drove in from Houston last night, and hates to hold anybody up.
+    {who_walks(band)}
 
     Type 'help' for the moves, or 'habits' to recall just how each of them fibs.
     """)
 }
 
-pub fn another_walk() -> Text {
+pub fn another_walk(last_band: Band, band: Band) -> Text {
+  if last_band is :regulars and band is :regulars {
+    return paragraphs("""
+      It's a day you go back over. The same street, the same five people with the same habits. But
+      grief never falls the same way twice.
+      """)
+  }
+
+  welcome = if band is :regulars { "This time the regulars are all in their places. " } else { "" }
   paragraphs("""
-    It's a day you go back over. The same street, the same five people with the same habits. But
-    grief never falls the same way twice.
+    It's a day you go back over. The same street, but grief never falls the same way twice.
+
+    {welcome}{who_walks(band)}
     """)
+}
+
+fn who_walks(band: Band) -> Text {
+  if band is :regulars {
+    return """
+      They all fib. Royal bids low out of pride, and polishes his horn when he does. Young Junie
+      echoes whoever spoke last. Your cousin Cleo and Miss Odile, who has buried two husbands, may bid
+      high to buy you time. Desmond drove in from Houston last night, and hates to hold anybody up.
+      """
+  }
+
+  excuses = Musician.all.filter(who => not band.has(who)).filter_map(who => excuse(who))
+  """
+    This walk has guests sitting in. {excuses.join(" ")}
+
+    The five who walk all fib. {band.members.map(who => hint(who)).join(" ")}
+    """
+}
+
+// Why a regular isn't playing. Royal and Junie always do, and a guest needs no excuse.
+fn excuse(who: Musician) -> Str? {
+  match who {
+    :cleo => """
+      Your cousin Cleo is driving Prof's sisters, who can't walk it, and has asked his granddaughter
+      to take her place.
+      """
+    :odile => """
+      Miss Odile has gone ahead to see to the repast, since she trusts nobody else with the potato
+      salad.
+      """
+    :desmond => "The family asked Desmond to be a pallbearer, and that takes both hands."
+    :royal | :junie | :tasha => none
+  }
+}
+
+fn hint(who: Musician) -> Str {
+  match who {
+    :cleo => "Your cousin Cleo may bid high to buy you time."
+    :royal => "Royal bids low out of pride, and polishes his horn when he does."
+    :junie => "Young Junie echoes whoever spoke last."
+    :odile => "Miss Odile, who has buried two husbands, may bid high to buy you time."
+    :desmond => "Desmond drove in from Houston last night, and hates to hold anybody up."
+    :tasha => """
+      Tasha, the granddaughter, minds only the gap between her grief and yours, and may take your
+      arm.
+      """
+  }
 }
 
 pub const help = """
@@ -45,6 +101,10 @@ pub const help = """
     habits    Recall exactly how each of them fibs. Leave this alone if you'd
               rather work it out.
     quit      Leave the game.
+
+    When a walk is over, 'guests' starts one with guests sitting in, who have
+    habits of their own, and 'regulars' starts one without. To begin with
+    guests, run the game with --guests.
 
 
   """

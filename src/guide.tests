@@ -51,3 +51,35 @@ test "the habits page has today's five, and names nobody else" {
   expect page.contains(unwrapped(habit(who))) == band.has(who)
   expect page.contains(who.called) == band.has(who)
 }
+
+test "a guest walk begins by saying who walks, and why each missing regular doesn't" {
+  band = each(Band.all[1..])
+  text =
+    unwrapped(each(introduction(band), another_walk(:regulars, band), another_walk(band, band)))
+  expect text.contains("This walk has guests") and not text.contains("the same five people")
+  for (who, words) in [
+    (Musician.royal, "Royal bids low out of pride"),
+    (Musician.junie, "Junie echoes"),
+    (Musician.odile, "two husbands, may bid high"),
+    (Musician.desmond, "hates to hold anybody up"),
+    (Musician.tasha, "the gap between her grief and yours"),
+  ] {
+    expect text.contains(words) == band.has(who)
+  }
+
+  expect text.contains("Cleo is driving Prof's sisters") and text.count("Cleo") == 1
+  expect text.contains("Miss Odile has gone ahead") != band.has(:odile)
+  expect text.contains("Desmond to be a pallbearer") != band.has(:desmond)
+}
+
+test "the regulars are introduced again only after a walk with guests" {
+  last_band = each(Band.all)
+  text = unwrapped(another_walk(last_band, :regulars))
+  expect text.contains("the same five people") == (last_band is :regulars)
+  expect text.contains("Your cousin Cleo and Miss Odile") == (last_band is not :regulars)
+  expect not text.contains("guests")
+}
+
+test "the help says how to walk with guests" {
+  expect ["'guests'", "'regulars'", "--guests"].all(word => help.contains(word))
+}

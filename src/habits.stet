@@ -1,7 +1,7 @@
 // Each musician's habit, in the words of the `habits` page. Only proofs use this. It's kept apart
 // from band.stet on purpose, so that one slip can't change both.
 import ./band { Bid }
-import ./deal { Griefs }
+import ./deal { Griefs, Turn }
 import ./walk { Round }
 
 // `carried_over` is the last bid of the corner before.
@@ -37,8 +37,6 @@ pub spec fn is_kept(round: Round, turn: Turn, griefs: Griefs, carried_over: Int)
     else => is_plain(bid, need)
   }
 }
-
-type Turn = Int where 0 <= it < 5
 
 // A field that's added to Bid would reach the screen and the reader, so it mustn't carry a hint.
 spec fn says_no_more(bid: Bid) -> Bool {

@@ -43,6 +43,14 @@ test "if the input ends just after the call, the reasons are still told" with sc
   })
 }
 
+test "--guests starts a guest walk, with or without a number" with scenarios {
+  with_tool(() => {
+    expect run_command("--guests").stdout.contains("This walk has guests")
+    expect run_command("--guests --walk 8").stdout.starts_with(Game(8, :guests).opening())
+    expect not run_command("--walk 8").stdout.contains("guests")
+  })
+}
+
 test "a walk's number is checked" with scenarios {
   with_tool(() => {
     expect run_command("--walk {each("-1", "4294967296", "x")}").exit_code == 2
