@@ -8,13 +8,16 @@ pub table Musician | called: Str  | instrument: Str {
   odile            | "Miss Odile" | "clarinet"
   desmond          | "Desmond"    | "sax"
   tasha            | "Tasha"      | "trumpet"
+  yvette           | "Yvette"     | "tambourine"
 }
 
 // The five who walk together. Whoever is listed first opens the first corner. A band with guests is
 // named for the two who join Tasha, Royal and Junie.
-pub table Band  | members: [Musician; 5] {
-  regulars      | [:cleo, :royal, :junie, :odile, :desmond]
-  odile_desmond | [:tasha, :royal, :junie, :odile, :desmond]
+pub table Band   | members: [Musician; 5] {
+  regulars       | [:cleo, :royal, :junie, :odile, :desmond]
+  odile_desmond  | [:tasha, :royal, :junie, :odile, :desmond]
+  odile_yvette   | [:tasha, :royal, :junie, :odile, :yvette]
+  desmond_yvette | [:tasha, :royal, :junie, :desmond, :yvette]
 }
 
 // The two kinds of walk.
@@ -59,14 +62,17 @@ pub data Situation {
   need: Need,
   leader_need: Need,
   leader_lag: Lag,
-  promised: Need?,  // what's left of the leader's raise, if one stands
-  highest: Blocks,  // the highest bid so far at this corner, counting the leader's
-  last: Blocks,     // the last number that anyone said, even at the corner before
+  promised: Need?,     // what's left of the leader's raise, if one stands
+  highest: Blocks,     // the highest bid so far at this corner, counting the leader's
+  last: Blocks,        // the last number that anyone said, even at the corner before
+  need_before: Need?,  // the true need of the musician just before, if there's one at this corner
 }
 
 pub data Bid { blocks: Blocks, shows_tell: Bool = false }
 
 pub fn bid(who: Musician, situation: Situation) -> Bid {
+  proved require if who is :yvette { situation.need_before is not none }
+
   // Those who are ready never look as if they weren't.
   claim if who is :royal | :junie and situation.need == 0 { not result.shows_tell }
 
@@ -97,9 +103,14 @@ pub fn bid(who: Musician, situation: Situation) -> Bid {
       and result.shows_tell == (situation.leader_lag > 0)
   }
 
+  // Yvette never says anything but what somebody else truly needs.
+  claim if who is :yvette {
+    result.blocks == situation.need_before and not result.shows_tell
+  }
+
   // Once the leader has asked for enough for them both, nobody has a reason to fib, except those
   // whose bids were never about their own need.
-  claim if who is not :junie | :tasha and situation.promised is some(promised) {
+  claim if who is not :junie | :tasha | :yvette and situation.promised is some(promised) {
     if max(situation.need, situation.leader_need) <= promised <= situation.highest {
       result.blocks == situation.need
     }
@@ -112,6 +123,7 @@ pub fn bid(who: Musician, situation: Situation) -> Bid {
     :odile => ask_for_one_more(situation)
     :desmond => hurry(situation)
     :tasha => mind_the_gap(situation)
+    :yvette => Bid { blocks: situation.need_before else panic("Yvette never opens a corner") }
   }
 }
 

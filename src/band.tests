@@ -6,6 +6,7 @@ const opening = Situation {
   promised: none,
   highest: 0,
   last: 0,
+  need_before: none,
 }
 
 test "Cleo adds your blocks to hers until somebody has asked for enough" {
@@ -49,4 +50,9 @@ test "Tasha bids the gap, whatever has been asked for, and takes your arm if you
   expect bid(:tasha, Situation { ..heard, leader_lag: 2 }) == Bid { blocks: 2, shows_tell: true }
   expect bid(:tasha, Situation { ..heard, leader_lag: 0 }) == Bid { blocks: 0 }
   expect bid(:tasha, Situation { ..heard, leader_lag: -3 }) == Bid { blocks: 3 }
+}
+
+test "Yvette bids what the musician before her needs, and not what they said" {
+  heard = Situation { ..opening, promised: each<Need?>(none, 9), last: 6, need_before: 1 }
+  expect bid(:yvette, heard) == Bid { blocks: 1 }
 }

@@ -6,6 +6,7 @@ test "each musician answers to their own name and instrument" {
     (["odile", "clarinet"], Musician.odile),
     (["desmond", "sax"], Musician.desmond),
     (["tasha", "trumpet"], Musician.tasha),
+    (["yvette", "tambourine"], Musician.yvette),
   )
 
   for name in names {

@@ -19,11 +19,24 @@ pub type Order = [Seat; 5] where seats.all(seat => it.has(seat))
 
 pub data Griefs { band: Band, leader: Grief, musicians: [Grief; 5] }
 
-// Cleo or Tasha opens the bidding at the first corner. Nobody has asked for the leader yet, so Cleo
-// is sure to carry the leader's grief there, and that's what makes it possible to read.
 pub data Deal { griefs: Griefs, orders: [Order; last_corner] }
-  where griefs.band.members[orders[0][0]] is :cleo | :tasha
-    and griefs.right_corner() >= earliest_right_corner
+  where griefs.right_corner() >= earliest_right_corner
+    and every at, order in orders { may_speak_in(order, griefs.band, at == 0) }
+
+// The rules for the first corner are what make every walk possible to read. Nobody has asked for
+// the leader yet, so Cleo is sure to carry the leader's grief. And Yvette doesn't waste her bid on
+// Royal, whose horn gives him away for nothing.
+fn may_speak_in(order: Order, band: Band, is_first_corner: Bool) -> Bool {
+  opener = band.members[order[0]]
+  if not is_first_corner { return opener is not :yvette }
+  opener is :cleo | :tasha and not does_yvette_follow_royal(order, band)
+}
+
+fn does_yvette_follow_royal(order: Order, band: Band) -> Bool {
+  any turn in 1..5 {
+    band.members[order[turn - 1]] is :royal and band.members[order[turn]] is :yvette
+  }
+}
 
 pub fn Griefs.has(self, person: Person) -> Bool { person is not :musician(who) or @band.has(who) }
 
@@ -79,8 +92,38 @@ pub fn Deal.numbered(number: u32, kind: Kind = :regulars) -> Deal {
   griefs = draw_griefs(edit rng, band)
   var orders: [Order; last_corner] = [draw_order(edit rng); last_corner]
   for edit order in orders[1..] { order = draw_order(edit rng) }
-  orders[0] = with_seat_at(orders[0], 0, 0)
+  Deal.arranged(griefs, orders)
+}
+
+// Changes the orders just where they break a rule about who speaks when.
+pub fn Deal.arranged(griefs: Griefs, drawn: [Order; last_corner]) -> Deal {
+  proved require griefs.right_corner() >= earliest_right_corner
+  claim result.griefs == griefs
+
+  var orders = drawn
+  for at in 0..last_corner {
+    invariant every done in 0..at { may_speak_in(orders[done], griefs.band, done == 0) }
+
+    orders[at] = arranged(drawn[at], griefs.band, at == 0)
+  }
+
   Deal { griefs, orders }
+}
+
+fn arranged(drawn: Order, band: Band, is_first_corner: Bool) -> Order {
+  claim may_speak_in(result, band, is_first_corner)
+
+  var order = drawn
+  if is_first_corner { order = swapped(order, 0, turn_of(order, 0)) }
+
+  // Where Yvette may not speak, she changes places with her neighbor.
+  if band.members[order[0]] is :yvette { order = swapped(order, 0, 1) }
+  if is_first_corner and does_yvette_follow_royal(order, band) {
+    order =
+      swapped(order, turn_of(order, band.seat_of(:royal)), turn_of(order, band.seat_of(:yvette)))
+  }
+
+  order
 }
 
 // The regulars are listed first, and all the other bands have guests.
@@ -111,9 +154,13 @@ fn draw_order(edit rng: random.Rng) -> Order {
   order
 }
 
-fn with_seat_at(order: Order, seat: Seat, turn: Turn) -> Order {
+fn turn_of(order: Order, seat: Seat) -> Turn {
+  order.find(seat) else panic("every order has every seat in it")
+}
+
+fn swapped(order: Order, one: Turn, other: Turn) -> Order {
   var moved: [Seat; 5] = order
-  moved.swap(turn, order.find(seat) else panic("every order has every seat in it"))
+  moved.swap(one, other)
 
   // allow(slow-guard): there are only five musicians
   moved

@@ -50,6 +50,33 @@ test "anyone may speak at any turn, but Cleo opens the first corner" {
   }
 }
 
+// The ticket's rules, put another way than may_speak_in puts them.
+fn is_allowed(speakers: [Musician], corner: Int) -> Bool {
+  line = speakers.map(who => who.name).join(" ")
+  not line.starts_with("yvette")
+    and (corner > 1 or line.starts_with("tasha") and not line.contains("royal yvette"))
+}
+
+test "with guests, every order that's allowed comes up, and no other" {
+  var seen = Set<(Band, Bool, Order)>()
+  for number in 0..6000 {
+    deal = Deal.numbered(u32(number), :guests)
+    for at, order in deal.orders { seen.add((deal.griefs.band, at == 0, order)) }
+  }
+
+  for band in Band.all[1..] {
+    for code in 0..5.pow(5) {
+      digits: [Seat; 5] = [code % 5, code / 5 % 5, code / 25 % 5, code / 125 % 5, code / 625]
+      order = Order.of(digits) else continue
+      for corner in [1, 2] {
+        is_expected = is_allowed(order.map(seat => band.members[seat]), corner)
+        expect seen.has((band, corner == 1, order)) == is_expected
+        if is_expected { expect arranged(order, band, corner == 1) == order }
+      }
+    }
+  }
+}
+
 test "the speaking order is drawn afresh at each corner" {
   var repeats = 0
   for number in 0..200 {

@@ -38,6 +38,7 @@ table chorus(who: Musician) -> Str? {
   :tasha                    => "Tasha points her bell at the sky, and out comes his phrasing, breath for breath."
   :odile                    => "Miss Odile takes a chorus with tears running into her smile."
   :desmond                  => "Desmond plays as if he had never been away."
+  :yvette                   => "Yvette has the tambourine high over her head, off duty at last."
   :cleo or :royal or :junie => none
 }
 
@@ -86,6 +87,11 @@ fn drops_out(who: Musician) -> Str {
       Tasha gets the trumpet as far as her lips. Then she sees the hearse turn the corner without
       her, and she's running after it in her good shoes, calling for her Pawpaw to wait. The tune
       goes on with nobody to answer you.
+      """
+    :yvette => """
+      Yvette lifts the tambourine, and it shivers, and she can't make it stop. She presses it flat to
+      her chest and steps back among the neighbors. She has been on duty since the night he died, and
+      nobody had thought to relieve her.
       """
   }
 }

@@ -1,6 +1,5 @@
 import ./band { Corner }
-import ./deal { Deal }
-import ./sample { pass_until, unwrapped, walk_of, walk_with }
+import ./sample { AnyDeal, pass_until, unwrapped, walk_of, walk_with }
 import ./walk { Walk }
 
 // The heading, and the scene that follows the call itself.
@@ -18,6 +17,7 @@ test "when one musician isn't ready, the scene is theirs and names nobody else" 
     (walk_with(odile: 8), Musician.odile, "doesn't raise her clarinet"),
     (walk_with(desmond: 8), Musician.desmond, "comes around to the sax"),
     (walk_of(:odile_desmond, 5, [8, 6, 4, 2, 5]), Musician.tasha, "in her good shoes"),
+    (walk_of(:odile_yvette, 5, [3, 6, 4, 2, 8]), Musician.yvette, "thought to relieve her"),
   )
 
   (title, text) = called_at(walk, 7)
@@ -70,7 +70,8 @@ test "the street dances at the right corner, and at no other" {
   expect text.contains("Every umbrella opens at once.") == (corner == 6)
 }
 
-test "on any walk, what the scene says about who was ready is true" (deal: Deal) {
+test "on any walk, what the scene says about who was ready is true" (drawn: AnyDeal) {
+  deal = drawn.deal()
   corner: Corner = each(1..=10)
   (_, text) = called_at(Walk(deal), corner)
   waiting = deal.griefs.band.members.filter(who => deal.griefs.of(:musician(who)) > corner)

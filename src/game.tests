@@ -1,5 +1,5 @@
 import ./band { Band, Musician }
-import ./sample { Step, unwrapped, walk_after, walk_of, walk_with }
+import ./sample { AnyDeal, Step, unwrapped, walk_after, walk_of, walk_with }
 
 fn sample_game() -> Game { Game { ..Game(0), walk: walk_with() } }
 
@@ -268,10 +268,11 @@ test "leaving before the call gives nothing away" {
 }
 
 test "help, a slip and asking about yourself get the same words on every walk of a band" (
-  deal: Deal,
+  drawn: AnyDeal,
   steps: List<Step>,
   number: u32,
 ) {
+  deal = drawn.deal()
   var game = Game { ..Game(number), walk: walk_after(deal, steps) }
   [a, b, c, d, e] = deal.griefs.band.members.map(who => who.called) else panic("there are five")
   for (line, reply) in [

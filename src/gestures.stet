@@ -5,7 +5,7 @@ import ./band { Bid, Musician }
 
 // `turn` picks among the wordings, so that the next corner gets the next one.
 pub fn describe(who: Musician, bid: Bid, turn: Size) -> Text {
-  proved require if who is :odile | :desmond { not bid.shows_tell }
+  proved require if who is :odile | :desmond | :yvette { not bid.shows_tell }
 
   choices = (if bid.shows_tell { tells(who) } else { idle(who) }).lines()
   choices[turn % choices.size]
@@ -37,7 +37,7 @@ fn tells(who: Musician) -> Str {
       She changes hands on her horn and takes your arm.
       She takes your arm without looking at you.
       """
-    :odile | :desmond => panic("{who.called} has no tell")
+    :odile | :desmond | :yvette => panic("{who.called} has no tell")
   }
 }
 
@@ -90,6 +90,16 @@ fn idle(who: Musician) -> Str {
       She straightens the picture pinned to her dress.
       An aunt calls her name, and she waves.
       She fingers a scale he gave her, up and back.
+      """
+    :yvette => """
+      She holds the tambourine still against her skirt.
+      She squints, unused to so much daylight.
+      She has worn her work shoes, and is glad of it.
+      She passes a bottle of water down the line.
+      She says it the way she'd read out a chart.
+      She checks the watch pinned to her lapel.
+      She steers an old man into the shade.
+      By her clock, it's the middle of the night.
       """
   }
 }

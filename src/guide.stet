@@ -69,7 +69,7 @@ fn excuse(who: Musician) -> Str? {
       salad.
       """
     :desmond => "The family asked Desmond to be a pallbearer, and that takes both hands."
-    :royal | :junie | :tasha => none
+    :royal | :junie | :tasha | :yvette => none
   }
 }
 
@@ -84,6 +84,7 @@ fn hint(who: Musician) -> Str {
       Tasha, the granddaughter, minds only the gap between her grief and yours, and may take your
       arm.
       """
+    :yvette => "Yvette was his night nurse, and speaks up for whoever went before her."
   }
 }
 
@@ -154,6 +155,10 @@ fn habit(who: Musician) -> Str {
       Tasha opens the first corner. At every corner she bids the gap between the corner where she's
       ready and the one where you're ready, even once both have gone by. She takes your arm when
       yours is the later, and at no other time.
+      """
+    :yvette => """
+      Yvette bids the true need of the musician just before her, and has no tell. She never opens a
+      corner, and at the first she never follows Royal.
       """
   }
 }

@@ -40,6 +40,8 @@ test "the habits page gives the rules that the guests are proved to keep" {
     (Musician.tasha, "At every corner she bids the gap between the corner where she's ready and"),
     (Musician.tasha, "the one where you're ready, even once both have gone by."),
     (Musician.tasha, "She takes your arm when yours is the later, and at no other time."),
+    (Musician.yvette, "bids the true need of the musician just before her, and has no tell."),
+    (Musician.yvette, "She never opens a corner, and at the first she never follows Royal."),
   )
 
   expect unwrapped(habit(who)).contains(rule)
@@ -63,6 +65,7 @@ test "a guest walk begins by saying who walks, and why each missing regular does
     (Musician.odile, "two husbands, may bid high"),
     (Musician.desmond, "hates to hold anybody up"),
     (Musician.tasha, "the gap between her grief and yours"),
+    (Musician.yvette, "speaks up for whoever went before her"),
   ] {
     expect text.contains(words) == band.has(who)
   }

@@ -34,6 +34,7 @@ pub spec fn is_kept(round: Round, turn: Turn, griefs: Griefs, carried_over: Int)
       bid.blocks == max(hers, griefs.leader) - min(hers, griefs.leader)
         and bid.shows_tell == (griefs.leader > hers)
     }
+    :yvette => need_before(round, turn, griefs) is some(theirs) and is_plain(bid, theirs)
     else => is_plain(bid, need)
   }
 }
@@ -57,6 +58,15 @@ pub spec fn last_spoken(round: Round, turn: Int, carried_over: Int) -> Int {
     round.bids[round.order[turn - 1]].blocks
   } else {
     round.promised else carried_over
+  }
+}
+
+// The true need of the musician who speaks just before this turn. The leader is no musician.
+pub spec fn need_before(round: Round, turn: Int, griefs: Griefs) -> Int? {
+  if 1 <= turn <= 5 {
+    max(griefs.musicians[round.order[turn - 1]] - round.corner, 0)
+  } else {
+    none
   }
 }
 

@@ -94,5 +94,18 @@ fn stories_of(who: Musician) -> Str {
       "He walked me to kindergarten every morning, taking little steps so I could keep up. This past
       year I was the one taking little steps. Neither of us brought it up."
       """
+    :yvette => """
+      "My first night, he told me his monitor was a quarter tone flat. I said I'd put in a work
+      order. He asked after that work order every night for a month."
+
+      "When he couldn't sleep he'd call the roll. Forty-one years of it, by section. He'd stop at
+      some child who's a grandfather now, and say, 'I hope he found that shoe.'"
+
+      "He spied this tambourine in my church bag, and wouldn't take his pills until I played it.
+      Three in the morning, under a towel, so as not to wake the house. He said I had good time."
+
+      "The last night, I had my fingers on his pulse, and he was tapping on my wrist. I said, 'Who's
+      counting who?' He said, 'You're steady. Keep on.'"
+      """
   }
 }

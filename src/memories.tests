@@ -15,6 +15,7 @@ test "each musician tells memories of their own" {
     (Musician.odile, ["1968", "Algiers ferry", "my Walter", "potato salad"]),
     (Musician.desmond, ["box of reeds", "clothesline", "B flat", "air conditioning"]),
     (Musician.tasha, ["huckabuck", "his mouthpiece", "to be contrary", "little steps"]),
+    (Musician.yvette, ["work order", "call the roll", "my church bag", "on his pulse"]),
   )
 
   var memories = Memories(0)

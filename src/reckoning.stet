@@ -189,5 +189,15 @@ fn reasons_of(who: Musician) -> Str {
       "He taught me to tune by listening to the gap between two horns, and never mind my own. So I
       bid the gap between us. I wanted to do one thing today just how he showed me."
       """
+    :yvette => """
+      "Whoever spoke before me, I said what they really needed. Twenty-two years of nights, you learn
+      to chart the patient and not what the patient tells you."
+
+      "I gave you the true count for the one just ahead of me. He made me promise to look in on his
+      band, and I have never missed my rounds."
+
+      "I spoke up for the one before me, because that I know how to do. You all had him for years,
+      and I only had the nights. I didn't like to ask for blocks of my own."
+      """
   }
 }

@@ -1,13 +1,14 @@
 import ./band { Band }
-import ./deal { Deal, Grief }
-import ./sample { Step, pass_until, unwrapped, walk_after, walk_of, walk_with }
+import ./deal { Grief }
+import ./sample { AnyDeal, Step, pass_until, unwrapped, walk_after, walk_of, walk_with }
 import ./walk { Walk }
 
 test "every false bid is listed under its owner, with a reason" (
-  deal: Deal,
+  drawn: AnyDeal,
   corner: Corner,
   number: u32,
 ) {
+  deal = drawn.deal()
   var walk = Walk(deal)
   pass_until(edit walk, corner)
   sections = tell(walk.call(), number).split_text("\n\n")
@@ -51,11 +52,12 @@ table habit_words(who: Musician) -> [Text; 3] {
   :odile   => ["asked for one more. They", "one more for lagniappe", "took your number and added his"]
   :desmond => ["counted two for every block", "taking off two a block", "counted down double"]
   :tasha   => ["one of us would walk alone", "how far apart you and me", "bid the gap between us"]
+  :yvette  => ["what they really needed", "the one just ahead of me", "for the one before me"]
 }
 
 test "each musician's lies come with a reason of their own" {
   (number, band) = (each(0..6), each(Band.all))
-  var walk = walk_of(band)
+  var walk = walk_of(band, 5, [3, 6, 4, 4, 5])  // With these griefs, everyone has a lie to tell.
   pass_until(edit walk, 6)
   sections = tell(walk.call(), u32(number)).split_text("\n\n")
   for at, who in band.members {
@@ -70,10 +72,11 @@ test "each musician's lies come with a reason of their own" {
 }
 
 test "after any walk, your raises are owned up to, and the right corner is told" (
-  deal: Deal,
+  drawn: AnyDeal,
   steps: List<Step>,
   number: u32,
 ) {
+  deal = drawn.deal()
   var walk = walk_after(deal, steps)
   while walk.round.blocks_owed() > 0 { walk.pass() }
   [_, _, _, _, _, _, yours, last, ""] = tell(walk.call(), number).split_text("\n\n")

@@ -34,6 +34,12 @@ pub fn pass_until(edit walk: Walk, corner: Int) {
   while walk.round.corner < corner { walk.pass() }
 }
 
+// Any deal at all. A Deal that's generated directly would seldom meet the rules on who speaks when,
+// for the bands that have the most of them.
+pub data AnyDeal { griefs: Griefs, orders: [Order; 10] } where griefs.right_corner() >= 4
+
+pub fn AnyDeal.deal(self) -> Deal { Deal.arranged(@griefs, @orders) }
+
 pub type Step = pass | raise(Need) | ask(Musician)
 
 // Takes those of the steps that are allowed.

@@ -54,7 +54,7 @@ pub fn place_name(round: Round) -> Str { route[round.corner - 1].name }
 
 pub fn corner(view: View, wording: Wording) -> Text {
   proved require every seat, who in view.round.band.members {
-    if who is :odile | :desmond { not view.round.bids[seat].shows_tell }
+    if who is :odile | :desmond | :yvette { not view.round.bids[seat].shows_tell }
   }
 
   round = view.round
@@ -152,6 +152,7 @@ pub fn truth(who: Musician, round: Round, need: Need) -> Text {
           :odile => "{answer}, if you mean me,\" she says, and gives you a long look."
           :desmond => "{answer},\" he says. \"But don't hold them up on my account.\""
           :tasha => "{answer},\" she says. \"That's just mine, all by itself.\""
+          :yvette => "{answer},\" she says, surprised. \"Nobody ever asks the nurse.\""
         }
       }
   )

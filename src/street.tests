@@ -1,5 +1,4 @@
-import ./deal { Deal }
-import ./sample { Step, band_with, pass_until, unwrapped, walk_after, walk_of, walk_with }
+import ./sample { AnyDeal, Step, band_with, pass_until, unwrapped, walk_after, walk_of, walk_with }
 
 test "a corner shows each bid in the order it was made" {
   var walk = walk_with()
@@ -39,10 +38,11 @@ test "a quiet word is answered with the true number" (who: Musician) {
 
 // Nothing else may be said here, since a hint at the leader's grief could hide in it.
 test "a corner shows the place, the crowd and each bid with its gesture, and nothing more" (
-  deal: Deal,
+  drawn: AnyDeal,
   steps: List<Step>,
   wording: Wording,
 ) {
+  deal = drawn.deal()
   view = walk_after(deal, steps).view()
   round = view.round
   place = route[round.corner - 1]
@@ -77,6 +77,7 @@ test "a quiet word gets the true number and no other, and owns up to a fib" {
     (Musician.odile, "if you mean me"),
     (Musician.desmond, "don't hold them up"),
     (Musician.tasha, "just mine, all by itself"),
+    (Musician.yvette, "Nobody ever asks the nurse"),
   )
 
   words = ["None", "One", "Two", "Three", "Four", "Five", "Six", "Seven"]

@@ -1,5 +1,4 @@
-import ./deal { Deal }
-import ./sample { Step, unwrapped, walk_after, walk_with }
+import ./sample { AnyDeal, Step, unwrapped, walk_after, walk_with }
 
 test "the table has each bid, tell, truth, raise and speaking order so far" {
   var walk = walk_with()
@@ -25,7 +24,11 @@ test "the table has each bid, tell, truth, raise and speaking order so far" {
   ]
 }
 
-test "after any walk, the table has just what was seen and heard" (deal: Deal, steps: List<Step>) {
+test "after any walk, the table has just what was seen and heard" (
+  drawn: AnyDeal,
+  steps: List<Step>,
+) {
+  deal = drawn.deal()
   band = deal.griefs.band
   rounds = walk_after(deal, steps).rounds()
   var expected = "Corner"

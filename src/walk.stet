@@ -100,7 +100,7 @@ spec fn gives_sign(seat: Seat, bid: Bid, griefs: Griefs, corner: Corner) -> Bool
     :desmond => corner > 1 or bid.blocks == need
     :tasha => griefs.leader
       == griefs.musicians[seat] + if bid.shows_tell { bid.blocks } else { -bid.blocks }
-    :junie | :odile => true
+    :junie | :odile | :yvette => true
   }
 }
 
@@ -143,7 +143,7 @@ fn hear_bids(deal: Deal, corner: Corner, promised: Need?, last_said: Blocks) -> 
 
   order = deal.orders[corner - 1]
   var bids = [Bid { blocks: 0 }; 5], highest: Blocks = promised else 0
-  var last: Blocks = promised else last_said
+  var last: Blocks = promised else last_said, need_before: Need? = none
   prove every i in 0..5 {
     every j in 0..i { order[i] != order[j] }
   }
@@ -153,6 +153,7 @@ fn hear_bids(deal: Deal, corner: Corner, promised: Need?, last_said: Blocks) -> 
 
     invariant every i in 0..turn { habits.is_kept(so_far, i, deal.griefs, last_said) }
     invariant last == habits.last_spoken(so_far, turn, last_said)
+    invariant need_before == habits.need_before(so_far, turn, deal.griefs)
     invariant every blocks: Need {
       (highest < blocks) == (blocks > 0 and habits.has_nobody_asked(so_far, turn, blocks))
     }
@@ -160,19 +161,22 @@ fn hear_bids(deal: Deal, corner: Corner, promised: Need?, last_said: Blocks) -> 
     invariant every i in 0..turn { gives_sign(order[i], bids[order[i]], deal.griefs, corner) }
 
     who = deal.griefs.band.members[seat]
+    need = deal.griefs.need(:musician(who), corner)
     bid = band.bid(who, Situation {
       corner,
-      need: deal.griefs.need(:musician(who), corner),
+      need,
       leader_need: deal.griefs.need(:leader, corner),
       leader_lag: deal.griefs.leader - deal.griefs.musicians[seat],
       promised,
       highest,
       last,
+      need_before,
     })
 
     bids[seat] = bid
     highest = max(highest, bid.blocks)
     last = bid.blocks
+    need_before = need
   }
 
   Round { band: deal.griefs.band, corner, promised, order, bids }

@@ -110,3 +110,12 @@ test "Tasha's gap is the same at every corner, even once you're both ready" {
     expect round.bid_of(:tasha) == Bid { blocks: gap, shows_tell: takes_arm }
   }
 }
+
+test "Yvette speaks for whoever is just before her at that corner" {
+  var deal = walk_of(:odile_yvette, 5, [3, 6, 4, 2, 8]).deal
+  deal.orders[1] = order_of(:odile_yvette, [:royal, :yvette, :tasha, :junie, :odile])
+  var walk = Walk(deal)
+  expect (walk.round.bid_of(:odile).blocks, walk.round.bid_of(:yvette).blocks) == (5, 1)
+  walk.pass()
+  expect (walk.round.bid_of(:royal).blocks, walk.round.bid_of(:yvette).blocks) == (2, 4)
+}
