@@ -9,6 +9,7 @@ pub table Musician | called: Str  | instrument: Str {
   desmond          | "Desmond"    | "sax"
   tasha            | "Tasha"      | "trumpet"
   yvette           | "Yvette"     | "tambourine"
+  alcide           | "Mr. Alcide" | "banjo"
 }
 
 // The five who walk together. Whoever is listed first opens the first corner. A band with guests is
@@ -17,7 +18,10 @@ pub table Band   | members: [Musician; 5] {
   regulars       | [:cleo, :royal, :junie, :odile, :desmond]
   odile_desmond  | [:tasha, :royal, :junie, :odile, :desmond]
   odile_yvette   | [:tasha, :royal, :junie, :odile, :yvette]
+  odile_alcide   | [:tasha, :royal, :junie, :odile, :alcide]
   desmond_yvette | [:tasha, :royal, :junie, :desmond, :yvette]
+  desmond_alcide | [:tasha, :royal, :junie, :desmond, :alcide]
+  yvette_alcide  | [:tasha, :royal, :junie, :yvette, :alcide]
 }
 
 // The two kinds of walk.
@@ -108,6 +112,15 @@ pub fn bid(who: Musician, situation: Situation) -> Bid {
     result.blocks == situation.need_before and not result.shows_tell
   }
 
+  // Mr. Alcide never strums over a lie, or without a raise, and he never asks unless he strums.
+  claim if who is :alcide {
+    if result.shows_tell {
+      result.blocks == situation.need and situation.promised is not none
+    } else {
+      result.blocks == 0
+    }
+  }
+
   // Once the leader has asked for enough for them both, nobody has a reason to fib, except those
   // whose bids were never about their own need.
   claim if who is not :junie | :tasha | :yvette and situation.promised is some(promised) {
@@ -124,6 +137,7 @@ pub fn bid(who: Musician, situation: Situation) -> Bid {
     :desmond => hurry(situation)
     :tasha => mind_the_gap(situation)
     :yvette => Bid { blocks: situation.need_before else panic("Yvette never opens a corner") }
+    :alcide => wait_to_be_offered(situation)
   }
 }
 
@@ -158,6 +172,12 @@ fn hurry(situation: Situation) -> Bid {
 // Tasha bids the blocks that one of you would walk alone, and takes your arm if that would be you.
 fn mind_the_gap(situation: Situation) -> Bid {
   Bid { blocks: situation.leader_lag.abs(), shows_tell: situation.leader_lag > 0 }
+}
+
+// Mr. Alcide asks for nothing that the leader hasn't already promised.
+fn wait_to_be_offered(situation: Situation) -> Bid {
+  if not situation.raise_covers(situation.need) { return Bid { blocks: 0 } }
+  Bid { blocks: situation.need, shows_tell: true }
 }
 
 fn Situation.raise_covers(self, need: Need) -> Bool {

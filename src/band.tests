@@ -56,3 +56,12 @@ test "Yvette bids what the musician before her needs, and not what they said" {
   heard = Situation { ..opening, promised: each<Need?>(none, 9), last: 6, need_before: 1 }
   expect bid(:yvette, heard) == Bid { blocks: 1 }
 }
+
+test "Mr. Alcide bids none until your raise is enough for him, and then he strums" {
+  expect bid(:alcide, Situation { ..opening, highest: 9 }) == Bid { blocks: 0 }
+  expect bid(:alcide, Situation { ..opening, promised: 3 }) == Bid { blocks: 0 }
+  expect bid(:alcide, Situation { ..opening, promised: 4 }) == Bid { blocks: 4, shows_tell: true }
+  ready = Situation { ..opening, need: 0 }
+  expect bid(:alcide, ready) == Bid { blocks: 0 }
+  expect bid(:alcide, Situation { ..ready, promised: 0 }) == Bid { blocks: 0, shows_tell: true }
+}

@@ -26,6 +26,7 @@ pub fn parse(line: Str) -> Command? {
     ["raise", "to", number] | ["raise", number] => :raise(parse_number(number))
     ["raise", ..] => :raise(none)
     ["ask" | "challenge", "miss", name] | ["ask" | "challenge", name] => :ask(parse_person(name))
+    ["ask" | "challenge", "mr" | "mr.", "alcide"] => :ask(:musician(:alcide))
     ["ask" | "challenge", ..] => :ask(none)
     ["call"] => :call
     ["bids"] => :bids

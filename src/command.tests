@@ -7,6 +7,8 @@ test "each musician answers to their own name and instrument" {
     (["desmond", "sax"], Musician.desmond),
     (["tasha", "trumpet"], Musician.tasha),
     (["yvette", "tambourine"], Musician.yvette),
+    (["alcide", "banjo"], Musician.alcide),
+    (["Mr Alcide", "Mr. Alcide"], Musician.alcide),
   )
 
   for name in names {
@@ -27,7 +29,7 @@ fn is_move(line: Str) -> Bool {
 }
 
 fn each_move() -> Text {
-  each("pass", "call", "quit", "raise five", "ask cleo", "ask miss odile")
+  each("pass", "call", "quit", "raise five", "ask cleo", "ask miss odile", "ask mr alcide")
 }
 
 test "a move with a letter left out, added or changed isn't taken for any move" {

@@ -27,6 +27,7 @@ pub data Deal { griefs: Griefs, orders: [Order; last_corner] }
 // the leader yet, so Cleo is sure to carry the leader's grief. And Yvette doesn't waste her bid on
 // Royal, whose horn gives him away for nothing.
 fn may_speak_in(order: Order, band: Band, is_first_corner: Bool) -> Bool {
+  if band.has(:alcide) and band.members[order[4]] is not :alcide { return false }
   opener = band.members[order[0]]
   if not is_first_corner { return opener is not :yvette }
   opener is :cleo | :tasha and not does_yvette_follow_royal(order, band)
@@ -114,6 +115,10 @@ fn arranged(drawn: Order, band: Band, is_first_corner: Bool) -> Order {
   claim may_speak_in(result, band, is_first_corner)
 
   var order = drawn
+  if band.has(:alcide) {
+    order = swapped(order, 4, turn_of(order, band.seat_of(:alcide)))
+  }
+
   if is_first_corner { order = swapped(order, 0, turn_of(order, 0)) }
 
   // Where Yvette may not speak, she changes places with her neighbor.

@@ -23,6 +23,28 @@ test "no corner is a safe guess, and anyone may be the last to be ready" {
   expect seats_last.all((seat, walks) => walks >= if seat is none { 230 } else { 100 })
 }
 
+test "the six guest bands come up about equally, and none is a clue to the right corner" {
+  var bands = Map<Band, Int>(), corners = Map<(Band, Int), Int>()
+  for number in 0..6000 {
+    griefs = Deal.numbered(u32(number), :guests).griefs
+    bands.increment(griefs.band)
+    corners.increment((griefs.band, griefs.right_corner()))
+  }
+
+  expect bands.size == 6 and bands.all((_, walks) => 900 <= walks <= 1100)
+  expect corners.size == 6 * 5 and corners.all((_, walks) => 150 <= walks <= 250)
+}
+
+test "a guest band is Royal, Junie and Tasha, with any two of the other four" {
+  others: [Musician; 4] = [:odile, :desmond, :yvette, :alcide]
+  for at, one in others {
+    for other in others[at + 1..] {
+      five: [Musician; 5] = [:royal, :junie, :tasha, one, other]
+      expect Band.all.count(band => five.all(who => band.has(who))) == 1
+    }
+  }
+}
+
 test "a walk with the regulars is no clue to the guest walk of its number" {
   var matches = 0
   for number in 0..1000 {
@@ -54,6 +76,7 @@ test "anyone may speak at any turn, but Cleo opens the first corner" {
 fn is_allowed(speakers: [Musician], corner: Int) -> Bool {
   line = speakers.map(who => who.name).join(" ")
   not line.starts_with("yvette")
+    and line.contains("alcide") == line.ends_with("alcide")
     and (corner > 1 or line.starts_with("tasha") and not line.contains("royal yvette"))
 }
 
@@ -90,10 +113,10 @@ test "the speaking order is drawn afresh at each corner" {
 }
 
 // Stands for all of the first thousand deals, so that a change to any one of them shows.
-fn fingerprint() -> Int {
+fn fingerprint(kind: Kind) -> Int {
   var total = 0
   for number in 0..1000 {
-    deal = Deal.numbered(u32(number))
+    deal = Deal.numbered(u32(number), kind)
     var facts: List<Int> = [deal.griefs.leader]
     for grief in deal.griefs.musicians { facts.push(grief) }
     for order in deal.orders {
@@ -107,4 +130,7 @@ fn fingerprint() -> Int {
 }
 
 // Players pass numbers on to their friends, so a later version has to deal them the same way.
-test "the numbered walks keep their deals" { expect fingerprint() == 378447109 }
+test "the numbered walks keep their deals" {
+  expect fingerprint(:regulars) == 378447109
+  expect fingerprint(:guests) == 252577353
+}

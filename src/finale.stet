@@ -39,6 +39,7 @@ table chorus(who: Musician) -> Str? {
   :odile                    => "Miss Odile takes a chorus with tears running into her smile."
   :desmond                  => "Desmond plays as if he had never been away."
   :yvette                   => "Yvette has the tambourine high over her head, off duty at last."
+  :alcide                   => "Mr. Alcide comes to the chord he always argued about, and plays it Prof's way."
   :cleo or :royal or :junie => none
 }
 
@@ -92,6 +93,11 @@ fn drops_out(who: Musician) -> Str {
       Yvette lifts the tambourine, and it shivers, and she can't make it stop. She presses it flat to
       her chest and steps back among the neighbors. She has been on duty since the night he died, and
       nobody had thought to relieve her.
+      """
+    :alcide => """
+      Mr. Alcide turns to his right to catch the tempo, as he has since he was a boy, and there's
+      nobody there. He lays his hand flat across the strings. Somebody brings a folding chair, and
+      for once he takes it.
       """
   }
 }

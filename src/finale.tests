@@ -18,6 +18,7 @@ test "when one musician isn't ready, the scene is theirs and names nobody else" 
     (walk_with(desmond: 8), Musician.desmond, "comes around to the sax"),
     (walk_of(:odile_desmond, 5, [8, 6, 4, 2, 5]), Musician.tasha, "in her good shoes"),
     (walk_of(:odile_yvette, 5, [3, 6, 4, 2, 8]), Musician.yvette, "thought to relieve her"),
+    (walk_of(:odile_alcide, 5, [3, 6, 4, 2, 8]), Musician.alcide, "flat across the strings"),
   )
 
   (title, text) = called_at(walk, 7)

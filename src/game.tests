@@ -1,5 +1,6 @@
 import ./band { Band, Musician }
-import ./sample { AnyDeal, Step, unwrapped, walk_after, walk_of, walk_with }
+import ./deal { Griefs }
+import ./sample { AnyDeal, Step, order_of, unwrapped, walk_after, walk_of, walk_with }
 
 fn sample_game() -> Game { Game { ..Game(0), walk: walk_with() } }
 
@@ -54,6 +55,9 @@ test "asking for someone who's absent says so, and costs nothing" {
     (Band.odile_desmond, "ask cleo", "Cleo"),
     (Band.odile_desmond, "ask trombone", "Cleo"),
     (Band.regulars, "ask tasha", "Tasha"),
+    (Band.regulars, "ask mr. alcide", "Mr. Alcide"),
+    (Band.odile_yvette, "ask banjo", "Mr. Alcide"),
+    (Band.yvette_alcide, "ask miss odile", "Miss Odile"),
   )
 
   var game = Game { ..Game(0), walk: walk_of(band) }
@@ -112,6 +116,93 @@ test "a memory isn't repeated when the kind of walk changes" (number: u32) {
 test "there's a walk after the last number" {
   var game = Game(u32.max_value())
   expect play(edit game, ["call", "pass", "yes"]).contains("walk 0 ")
+}
+
+// You're ready at corner 5, Tasha at 3, Royal at 4, Junie at 2, Yvette at 4 and Mr. Alcide at 6.
+fn guest_game() -> Game {
+  griefs = Griefs { band: :yvette_alcide, leader: 5, musicians: [3, 4, 2, 4, 6] }
+  order = order_of(:yvette_alcide, [:tasha, :junie, :yvette, :royal, :alcide])
+  Game { ..Game(0, :guests), walk: Walk(Deal { griefs, orders: [order; 10] }) }
+}
+
+// One musician's bid at this corner, with the gesture, as it's printed.
+fn bid_line(game: Game, name: Str) -> Text {
+  screen = game.corner()
+  unwrapped(screen.lines().first_where(line => line.starts_with("  {name},")) else panic("no bid"))
+}
+
+fn strums(game: Game) -> Bool { bid_line(game, "Mr. Alcide").contains("strums") }
+
+test "the guests bid by their habits, and can be asked by instrument" {
+  var game = guest_game()
+  expect bid_line(game, "Tasha").starts_with("Tasha, trumpet 2 ")
+  expect bid_line(game, "Tasha").contains("takes your arm")
+  expect bid_line(game, "Junie").starts_with("Junie, drum 2 ")
+  expect not bid_line(game, "Junie").contains("handkerchief")
+  expect bid_line(game, "Yvette").starts_with("Yvette, tambourine 1 ")
+  expect bid_line(game, "Royal").starts_with("Royal, tuba 1 ")
+  expect bid_line(game, "Royal").contains("polishes")
+  expect bid_line(game, "Mr. Alcide").starts_with("Mr. Alcide, banjo 0 ") and not strums(game)
+  answer = play(edit game, ["ask trumpet"])
+  expect answer.starts_with("You fall in beside Tasha. \"Two,") and answer.contains("huckabuck")
+}
+
+test "Mr. Alcide goes by what's left of a raise" {
+  (raised, bid, does_strum) = each((4, 0, false), (5, 4, true))
+  var game = guest_game()
+  _ = game.answer("raise {raised}")
+  expect bid_line(game, "Mr. Alcide").starts_with("Mr. Alcide, banjo {bid} ")
+  expect strums(game) == does_strum
+  expect play(edit game, ["bids"]).contains("At corner 1, you raised {raised}.")
+}
+
+test "raising one at each corner finds where Mr. Alcide is ready" {
+  var game = guest_game()
+  for _ in 1..=5 {
+    expect not strums(game)
+    _ = game.answer("raise 1")
+  }
+
+  expect bid_line(game, "Mr. Alcide").starts_with("Mr. Alcide, banjo 0 ") and strums(game)
+  expect bid_line(game, "Tasha").starts_with("Tasha, trumpet 2 ")
+  expect bid_line(game, "Tasha").contains("takes your arm")
+  scene = play(edit game, ["call"])
+  expect scene.contains("The whole street dances") and scene.contains("Miss Odile puts a plate")
+
+  repast = play(edit game, ["pass"])
+  expect repast.contains(unwrapped("""
+    Tasha was ready at corner 3.
+    At corner 2, said 2 and needed 1.
+    At corner 3, said 2 and needed 0.
+    At corner 4, said 2 and needed 0.
+    At corner 5, said 2 and needed 0.
+    At corner 6, said 2 and needed 0.
+    "I wasn't
+    """))
+  expect repast.contains(unwrapped("""
+    Mr. Alcide was ready at corner 6.
+    At corner 1, said 0 and needed 5.
+    At corner 2, said 0 and needed 4.
+    At corner 3, said 0 and needed 3.
+    At corner 4, said 0 and needed 2.
+    At corner 5, said 0 and needed 1.
+    "I said none
+    """))
+  expect not ["Cleo", "Miss Odile", "Desmond"].any(name => repast.contains(name))
+}
+
+test "with only passes Mr. Alcide never strums, and he drops out of an early call" {
+  var game = guest_game()
+  for corner in 1..=last_corner {
+    expect game.walk.round.corner == corner and not strums(game)
+    if corner == 5 {
+      var early = copy game
+      scene = play(edit early, ["call"])
+      expect scene.contains("Too soon") and scene.contains("Mr. Alcide turns to his right")
+    }
+
+    _ = game.answer("pass")
+  }
 }
 
 type Small = Int where -1 <= it <= 11

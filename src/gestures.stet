@@ -1,6 +1,6 @@
 // What each musician is seen doing as they bid. A tell is always worded around the same thing:
-// Royal's polishing, Junie's handkerchief, Cleo at your shoulder, and Tasha taking your arm. No
-// other gesture may mention those.
+// Royal's polishing, Junie's handkerchief, Cleo at your shoulder, Tasha taking your arm, and
+// Mr. Alcide's strumming. No other gesture may mention those.
 import ./band { Bid, Musician }
 
 // `turn` picks among the wordings, so that the next corner gets the next one.
@@ -36,6 +36,12 @@ fn tells(who: Musician) -> Str {
       She takes your arm, and matches your step.
       She changes hands on her horn and takes your arm.
       She takes your arm without looking at you.
+      """
+    :alcide => """
+      He strums one soft chord.
+      He strums a chord, and lets it ring.
+      He nods to you, and strums a chord.
+      He strums a chord out of some old waltz.
       """
     :odile | :desmond | :yvette => panic("{who.called} has no tell")
   }
@@ -100,6 +106,13 @@ fn idle(who: Musician) -> Str {
       She checks the watch pinned to her lapel.
       She steers an old man into the shade.
       By her clock, it's the middle of the night.
+      """
+    :alcide => """
+      He keeps his good ear toward the hearse.
+      He waves away the offer of a folding chair.
+      He says something to himself in Creole.
+      He rests the banjo on the toe of his shoe.
+      He has left room on his right, out of habit.
       """
   }
 }

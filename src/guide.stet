@@ -69,7 +69,7 @@ fn excuse(who: Musician) -> Str? {
       salad.
       """
     :desmond => "The family asked Desmond to be a pallbearer, and that takes both hands."
-    :royal | :junie | :tasha | :yvette => none
+    :royal | :junie | :tasha | :yvette | :alcide => none
   }
 }
 
@@ -84,7 +84,11 @@ fn hint(who: Musician) -> Str {
       Tasha, the granddaughter, minds only the gap between her grief and yours, and may take your
       arm.
       """
-    :yvette => "Yvette was his night nurse, and speaks up for whoever went before her."
+    :yvette => "Yvette was Prof's night nurse, and speaks up for whoever went before her."
+    :alcide => """
+      Mr. Alcide, Prof's oldest friend, asks for nothing unless your raise has made room for him,
+      and then he strums.
+      """
   }
 }
 
@@ -159,6 +163,11 @@ fn habit(who: Musician) -> Str {
     :yvette => """
       Yvette bids the true need of the musician just before her, and has no tell. She never opens a
       corner, and at the first she never follows Royal.
+      """
+    :alcide => """
+      Mr. Alcide always speaks last, and bids none. But when what's left of your raise is enough for
+      him, he tells the truth and strums a chord, even at the corner where the raise runs out. With
+      no raise standing he never strums.
       """
   }
 }

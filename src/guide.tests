@@ -42,6 +42,9 @@ test "the habits page gives the rules that the guests are proved to keep" {
     (Musician.tasha, "She takes your arm when yours is the later, and at no other time."),
     (Musician.yvette, "bids the true need of the musician just before her, and has no tell."),
     (Musician.yvette, "She never opens a corner, and at the first she never follows Royal."),
+    (Musician.alcide, "always speaks last, and bids none. But when what's left of your raise is"),
+    (Musician.alcide, "enough for him, he tells the truth and strums a chord, even at the corner"),
+    (Musician.alcide, "where the raise runs out. With no raise standing he never strums."),
   )
 
   expect unwrapped(habit(who)).contains(rule)
@@ -66,6 +69,7 @@ test "a guest walk begins by saying who walks, and why each missing regular does
     (Musician.desmond, "hates to hold anybody up"),
     (Musician.tasha, "the gap between her grief and yours"),
     (Musician.yvette, "speaks up for whoever went before her"),
+    (Musician.alcide, "unless your raise has made room for him"),
   ] {
     expect text.contains(words) == band.has(who)
   }

@@ -35,6 +35,8 @@ pub spec fn is_kept(round: Round, turn: Turn, griefs: Griefs, carried_over: Int)
         and bid.shows_tell == (griefs.leader > hers)
     }
     :yvette => need_before(round, turn, griefs) is some(theirs) and is_plain(bid, theirs)
+    :alcide if is_raise_enough(round, need) => bid.blocks == need and bid.shows_tell
+    :alcide => is_plain(bid, 0)
     else => is_plain(bid, need)
   }
 }

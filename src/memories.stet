@@ -107,5 +107,18 @@ fn stories_of(who: Musician) -> Str {
       "The last night, I had my fingers on his pulse, and he was tapping on my wrist. I said, 'Who's
       counting who?' He said, 'You're steady. Keep on.'"
       """
+    :alcide => """
+      "We were seven years old, with one bicycle between us and one cigar box with a wire on it. He
+      took the bicycle. Said I had the hands for music. That's the only reason I play."
+
+      "The first job we ever had, they paid us in oysters. Ambrose counted them on the streetcar,
+      and rode all the way back about the two that were short."
+
+      "We fell out in 1974 over one chord, and didn't speak for a year. Still went fishing every
+      Saturday. I can say it now. It was a diminished, like he said."
+
+      "He rang me every morning at six, to see was I dead. I'd say, 'Not yet,' and we'd hang up.
+      I've been up at six all week with my answer ready."
+      """
   }
 }

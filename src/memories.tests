@@ -16,6 +16,7 @@ test "each musician tells memories of their own" {
     (Musician.desmond, ["box of reeds", "clothesline", "B flat", "air conditioning"]),
     (Musician.tasha, ["huckabuck", "his mouthpiece", "to be contrary", "little steps"]),
     (Musician.yvette, ["work order", "call the roll", "my church bag", "on his pulse"]),
+    (Musician.alcide, ["cigar box", "in oysters", "a diminished", "every morning at six"]),
   )
 
   var memories = Memories(0)

@@ -199,5 +199,15 @@ fn reasons_of(who: Musician) -> Str {
       "I spoke up for the one before me, because that I know how to do. You all had him for years,
       and I only had the nights. I didn't like to ask for blocks of my own."
       """
+    :alcide => """
+      "I said none, unless you had already asked for enough. I had seventy-five years of him. It
+      didn't seem right to hold out my plate for more."
+
+      "A banjo doesn't call the tune, cher. He lays out until the leader makes room, and then he
+      comes in. Ambrose always made room, so I never learned to ask."
+
+      "At my age, you ask for time and they send for a car. So I'd take no block that you hadn't
+      offered. I meant to see him home on my own two feet."
+      """
   }
 }

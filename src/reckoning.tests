@@ -53,11 +53,12 @@ table habit_words(who: Musician) -> [Text; 3] {
   :desmond => ["counted two for every block", "taking off two a block", "counted down double"]
   :tasha   => ["one of us would walk alone", "how far apart you and me", "bid the gap between us"]
   :yvette  => ["what they really needed", "the one just ahead of me", "for the one before me"]
+  :alcide  => ["I said none, unless", "until the leader makes room", "that you hadn't offered"]
 }
 
 test "each musician's lies come with a reason of their own" {
   (number, band) = (each(0..6), each(Band.all))
-  var walk = walk_of(band, 5, [3, 6, 4, 4, 5])  // With these griefs, everyone has a lie to tell.
+  var walk = walk_of(band, 5, [3, 6, 2, 4, 5])  // With these griefs, everyone has a lie to tell.
   pass_until(edit walk, 6)
   sections = tell(walk.call(), u32(number)).split_text("\n\n")
   for at, who in band.members {

@@ -153,6 +153,7 @@ pub fn truth(who: Musician, round: Round, need: Need) -> Text {
           :desmond => "{answer},\" he says. \"But don't hold them up on my account.\""
           :tasha => "{answer},\" she says. \"That's just mine, all by itself.\""
           :yvette => "{answer},\" she says, surprised. \"Nobody ever asks the nurse.\""
+          :alcide => "{answer},\" he says at last. \"But I would never have asked for it.\""
         }
       }
   )

@@ -78,6 +78,7 @@ test "a quiet word gets the true number and no other, and owns up to a fib" {
     (Musician.desmond, "don't hold them up"),
     (Musician.tasha, "just mine, all by itself"),
     (Musician.yvette, "Nobody ever asks the nurse"),
+    (Musician.alcide, "never have asked for it"),
   )
 
   words = ["None", "One", "Two", "Three", "Four", "Five", "Six", "Seven"]

@@ -21,6 +21,7 @@ pub fn table_of(band: Band, rounds: [Round]) -> Text {
 
   opener = if band.has(:cleo) { "Cleo at your shoulder" } else { "Tasha taking your arm" }
   text += "\n  * {opener}, Royal polishing, or Junie at his handkerchief.\n"
+  if band.has(:alcide) { text += "  * Mr. Alcide strumming.\n" }
   for round in rounds {
     if round.truth is some(truth) {
       text += "  At corner {round.corner}, {truth.who.called} truly needed {truth.need}.\n"

@@ -51,6 +51,7 @@ test "after any walk, the table has just what was seen and heard" (
   }
 
   expected += " Royal polishing, or Junie at his handkerchief."
+  if band.has(:alcide) { expected += " * Mr. Alcide strumming." }
   for walked, round in rounds {
     if round.truth?.who is some(who) {
       need = max(deal.griefs.musicians[band.seat_of(who)] - walked - 1, 0)

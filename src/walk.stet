@@ -100,7 +100,7 @@ spec fn gives_sign(seat: Seat, bid: Bid, griefs: Griefs, corner: Corner) -> Bool
     :desmond => corner > 1 or bid.blocks == need
     :tasha => griefs.leader
       == griefs.musicians[seat] + if bid.shows_tell { bid.blocks } else { -bid.blocks }
-    :junie | :odile | :yvette => true
+    :junie | :odile | :yvette | :alcide => true
   }
 }
 
