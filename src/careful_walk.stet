@@ -14,7 +14,10 @@ pub fn read_carefully(deal: Deal) -> Ending {
   claim before Walk.challenge(walk, who) { next_move(walk.earlier, walk.round) == :ask(who) }
   claim before Walk.pass(walk) { next_move(walk.earlier, walk.round) == :pass }
   claim before Walk.call(walk) { next_move(walk.earlier, walk.round) == :call }
-  claim Walk.raise never called
+  claim before Walk.raise(walk, blocks) {
+    next_move(walk.earlier, walk.round) == :raise_one and blocks == 1
+  }
+
   claim succeeds and last Walk.call returned ending and identical(result, ending)
 
   var walk = Walk(deal)
@@ -26,19 +29,23 @@ pub fn read_carefully(deal: Deal) -> Ending {
     match next_move(walk.earlier, walk.round) {
       :ask(who) => { _ = walk.challenge(who) }
       :pass => walk.pass()
+      :raise_one => walk.raise(1)
       :call => return walk.call()
     }
   }
 }
 
-// The quiet words have gone as planned, nothing is promised, and the right corner hasn't gone by.
+// The quiet words have gone as planned, nothing is owed, and the right corner hasn't gone by.
 spec fn is_on_course(walk: Walk) -> Bool {
+  plan = asked(walk.earlier.first() else walk.round)
   spent = min(walk.earlier.size + if walk.round.truth is none { 0 } else { 1 }, 3)
   walk.words_left == 3 - spent
-    and (every at in 0..min(walk.earlier.size, 3) { walk.earlier[at].truth?.who == asked[at] })
+    and (every at in 0..min(walk.earlier.size, 3) { walk.earlier[at].truth?.who == plan[at] })
     and (walk.round.truth is none
-      or walk.earlier.size < 3 and walk.round.truth?.who == asked[walk.earlier.size])
+      or walk.earlier.size < 3 and walk.round.truth?.who == plan[walk.earlier.size])
     and walk.round.blocks_owed() == 0
+    and (walk.round.promised is not none)
+      == (walk.round.band.has(:alcide) and walk.round.corner > 1)
     and 4 <= walk.griefs().right_corner()
     and walk.round.corner <= walk.griefs().right_corner()
 }
@@ -48,20 +55,4 @@ proof fn calls_at_the_right_corner(walk: Walk) {
   claim (next_move(walk.earlier, walk.round) == :call)
     == (walk.round.corner == walk.griefs().right_corner())
   claim if walk.earlier.size > 0 { own_grief(walk.earlier[0]) == walk.griefs().leader }
-
-  if walk.earlier.size > 0 {
-    // Cleo's bid at the first corner is her need and the leader's together.
-    prove walk.earlier[0].truth?.need == walk.griefs().of(:musician(:cleo)) - 1
-  }
-
-  if walk.earlier.size >= 3 {
-    // The second quiet word gets Miss Odile's need.
-    prove walk.earlier[1].truth?.need == walk.griefs().of(:musician(:odile)) - 2
-
-    // Junie may have been ready before the third, but nobody dances that soon.
-    prove walk.earlier[2].truth?.need == max(walk.griefs().of(:musician(:junie)) - 3, 0)
-
-    // Desmond began with the truth.
-    prove walk.earlier[0].bid_of(:desmond).blocks == walk.griefs().of(:musician(:desmond)) - 1
-  }
 }

@@ -30,12 +30,12 @@ fn may_speak_in(order: Order, band: Band, is_first_corner: Bool) -> Bool {
   if band.has(:alcide) and band.members[order[4]] is not :alcide { return false }
   opener = band.members[order[0]]
   if not is_first_corner { return opener is not :yvette }
-  opener is :cleo | :tasha and not does_yvette_follow_royal(order, band)
+  opener is :cleo | :tasha and not does_yvette_follow(:royal, order, band)
 }
 
-fn does_yvette_follow_royal(order: Order, band: Band) -> Bool {
+pub fn does_yvette_follow(who: Musician, order: Order, band: Band) -> Bool {
   any turn in 1..5 {
-    band.members[order[turn - 1]] is :royal and band.members[order[turn]] is :yvette
+    band.members[order[turn - 1]] == who and band.members[order[turn]] is :yvette
   }
 }
 
@@ -123,7 +123,7 @@ fn arranged(drawn: Order, band: Band, is_first_corner: Bool) -> Order {
 
   // Where Yvette may not speak, she changes places with her neighbor.
   if band.members[order[0]] is :yvette { order = swapped(order, 0, 1) }
-  if is_first_corner and does_yvette_follow_royal(order, band) {
+  if is_first_corner and does_yvette_follow(:royal, order, band) {
     order =
       swapped(order, turn_of(order, band.seat_of(:royal)), turn_of(order, band.seat_of(:yvette)))
   }
