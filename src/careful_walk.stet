@@ -1,8 +1,8 @@
 // The proof that every walk can be read. This code knows the deal, so its claims hold it to making
 // just the moves that the reader chooses.
-import ./band { last_corner }
-import ./deal { Deal }
-import ./reader { asked, next_move, own_grief }
+import ./band { Seat, last_corner }
+import ./deal { Deal, does_yvette_follow }
+import ./reader { asked, is_ready, next_move, own_grief }
 import ./walk { Ending, Walk }
 
 pub fn read_carefully(deal: Deal) -> Ending {
@@ -55,4 +55,48 @@ proof fn calls_at_the_right_corner(walk: Walk) {
   claim (next_move(walk.earlier, walk.round) == :call)
     == (walk.round.corner == walk.griefs().right_corner())
   claim if walk.earlier.size > 0 { own_grief(walk.earlier[0]) == walk.griefs().leader }
+
+  if walk.earlier.size > 0 { finds_own_grief(walk) }
+  if walk.earlier.size >= 3 {
+    reads_musician(walk, 0)
+    reads_musician(walk, 1)
+    reads_musician(walk, 2)
+    reads_musician(walk, 3)
+    reads_musician(walk, 4)
+  }
+}
+
+proof fn finds_own_grief(walk: Walk) {
+  require is_on_course(walk) and walk.earlier.size > 0
+  claim own_grief(walk.earlier[0]) == walk.griefs().leader
+
+  hears_yvette(walk, 0)
+  prove own_grief(walk.earlier[0]) == walk.griefs().leader by { cases walk.round.band }
+}
+
+proof fn reads_musician(walk: Walk, seat: Seat) {
+  require is_on_course(walk) and walk.earlier.size >= 3
+  claim is_ready(seat, walk.earlier, walk.round)
+      == (walk.griefs().musicians[seat] <= walk.round.corner) by {
+    cases walk.round.band
+  }
+
+  hears_yvette(walk, seat)
+}
+
+// At the first corner, Yvette gives the true need of whoever she follows, and that isn't Royal.
+proof fn hears_yvette(walk: Walk, seat: Seat) {
+  require walk.earlier.size > 0
+
+  spec first = walk.earlier[0]
+  claim first.band == walk.round.band and first.corner == 1
+  claim if does_yvette_follow(first.band.members[seat], first.order, first.band) {
+    first.band.has(:yvette) and first.bid_of(:yvette).blocks == walk.griefs().musicians[seat] - 1
+  }
+
+  claim if first.band is :odile_yvette {
+    does_yvette_follow(:tasha, first.order, first.band)
+      or does_yvette_follow(:odile, first.order, first.band)
+      or does_yvette_follow(:junie, first.order, first.band)
+  }
 }

@@ -12,6 +12,8 @@ pub fn describe(who: Musician, bid: Bid, turn: Size) -> Text {
 }
 
 fn tells(who: Musician) -> Str {
+  proved require who is not :odile | :desmond | :yvette
+
   match who {
     :cleo => """
       She has drifted up to your shoulder.

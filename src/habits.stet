@@ -1,6 +1,6 @@
 // Each musician's habit, in the words of the `habits` page. Only proofs use this. It's kept apart
 // from band.stet on purpose, so that one slip can't change both.
-import ./band { Bid }
+import ./band { Band, Bid }
 import ./deal { Griefs, Turn }
 import ./walk { Round }
 
@@ -15,29 +15,40 @@ pub spec fn is_kept(round: Round, turn: Turn, griefs: Griefs, carried_over: Int)
   bid = round.bids[seat]
   need = max(griefs.musicians[seat] - round.corner, 0)
   yours = max(griefs.leader - round.corner, 0)
-  says_no_more(bid) and match griefs.band.members[seat] {
-    :cleo if yours > 0 and has_nobody_asked(round, turn, yours) =>
-      bid.blocks == need + yours and bid.shows_tell
-    :royal if need > 0 and has_nobody_asked(round, turn, need) =>
-      bid.blocks == max(need - 2, 0) and bid.shows_tell
-    :junie => {
-      last = last_spoken(round, turn, carried_over)
-      bid.blocks == last and bid.shows_tell == (last < need)
+  says_no_more(bid)
+    and speaks_in_turn(round, turn, griefs.band)
+    and match griefs.band.members[seat] {
+      :cleo if yours > 0 and has_nobody_asked(round, turn, yours) =>
+        bid.blocks == need + yours and bid.shows_tell
+      :royal if need > 0 and has_nobody_asked(round, turn, need) =>
+        bid.blocks == max(need - 2, 0) and bid.shows_tell
+      :junie => {
+        last = last_spoken(round, turn, carried_over)
+        bid.blocks == last and bid.shows_tell == (last < need)
+      }
+      :odile if not is_raise_enough(round, yours) => is_plain(bid, max(need, yours + 1))
+      :desmond if not is_raise_enough(round, need) => {
+        at_first = griefs.musicians[seat] - 1
+        is_plain(bid, max(at_first - 2 * (round.corner - 1), 0))
+      }
+      :tasha => {
+        hers = griefs.musicians[seat]
+        bid.blocks == max(hers, griefs.leader) - min(hers, griefs.leader)
+          and bid.shows_tell == (griefs.leader > hers)
+      }
+      :yvette => need_before(round, turn, griefs) is some(theirs) and is_plain(bid, theirs)
+      :alcide if is_raise_enough(round, need) => bid.blocks == need and bid.shows_tell
+      :alcide => is_plain(bid, 0)
+      else => is_plain(bid, need)
     }
-    :odile if not is_raise_enough(round, yours) => is_plain(bid, max(need, yours + 1))
-    :desmond if not is_raise_enough(round, need) => {
-      at_first = griefs.musicians[seat] - 1
-      is_plain(bid, max(at_first - 2 * (round.corner - 1), 0))
-    }
-    :tasha => {
-      hers = griefs.musicians[seat]
-      bid.blocks == max(hers, griefs.leader) - min(hers, griefs.leader)
-        and bid.shows_tell == (griefs.leader > hers)
-    }
-    :yvette => need_before(round, turn, griefs) is some(theirs) and is_plain(bid, theirs)
-    :alcide if is_raise_enough(round, need) => bid.blocks == need and bid.shows_tell
-    :alcide => is_plain(bid, 0)
-    else => is_plain(bid, need)
+}
+
+spec fn speaks_in_turn(round: Round, turn: Turn, band: Band) -> Bool {
+  match band.members[round.order[turn]] {
+    :cleo | :tasha => round.corner > 1 or turn == 0
+    :yvette => turn > 0 and (round.corner > 1 or band.members[round.order[turn - 1]] is not :royal)
+    :alcide => turn == 4
+    else => true
   }
 }
 

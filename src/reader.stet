@@ -1,6 +1,6 @@
 // One careful way to read the band. The game never runs it. It's given only the rounds, which hold
 // what a player has seen and heard, and careful_walk.stet proves that it always wins.
-import ./band { Musician }
+import ./band { Musician, Seat, seats }
 import ./deal { does_yvette_follow }
 import ./walk { Round }
 
@@ -30,32 +30,46 @@ pub fn next_move(earlier: [Round], now: Round) -> Move {
     return if now.truth is none { :ask(asked(first)[earlier.size]) } else { walk_on }
   }
 
-  is_band_ready = now.band.members.all(who => is_ready(who, earlier, now))
-  if is_band_ready and now.corner >= own_grief(earlier[0]) { :call } else { walk_on }
+  is_band_ready = seats.all(seat => is_ready(seat, earlier, now))
+  if is_band_ready and own_grief(earlier[0]) is some(grief) and grief <= now.corner {
+    :call
+  } else {
+    walk_on
+  }
 }
 
-fn is_ready(who: Musician, earlier: [Round], now: Round) -> Bool {
-  (first, bid) = (earlier[0], now.bid_of(who))
+// Whether a musician is known to be ready, once the quiet words are spent.
+pub fn is_ready(seat: Seat, earlier: [Round], now: Round) -> Bool {
+  (who, bid) = (now.band.members[seat], now.bids[seat])
   match who {
     :royal => bid.blocks == 0 and not bid.shows_tell
     :alcide => bid.blocks == 0 and bid.shows_tell
-    :desmond => now.corner >= 1 + first.bid_of(who).blocks  // He began with the truth.
-    _ if earlier[2].truth?.who == who => now.corner >= 3 + true_need(earlier[2])
-    _ if earlier[1].truth?.who == who => now.corner >= 2 + true_need(earlier[1])
-    else => now.corner >= 1 + need_at_first(who, first)
+    :desmond => 1 + earlier[0].bids[seat].blocks <= now.corner  // He began with the truth.
+    else => {
+      heard = need_at_first(who, earlier[0]).map(need => 1 + need)
+        else need_told(who, earlier[1]).map(need => 2 + need)
+        else need_told(who, earlier[2]).map(need => 3 + need)
+      heard is some(corner) and corner <= now.corner
+    }
   }
 }
 
 // At the first corner, Cleo is carrying the leader. Tasha gives the gap, and which way it runs.
-pub fn own_grief(first: Round) -> Int {
-  if first.band.has(:cleo) { return 1 + first.bid_of(:cleo).blocks - true_need(first) }
-  gap = first.bid_of(:tasha)
-  1 + need_at_first(:tasha, first) + if gap.shows_tell { gap.blocks } else { -gap.blocks }
+pub fn own_grief(first: Round) -> Int? {
+  if first.band.has(:cleo) {
+    return 1 + first.bid_of(:cleo).blocks - try need_told(:cleo, first)
+  }
+
+  (hers, gap) = (1 + try need_at_first(:tasha, first), first.bid_of(:tasha))
+  if gap.shows_tell { hers + gap.blocks } else { hers - gap.blocks }
 }
 
-// For someone who was either asked at the first corner, or spoken for by Yvette.
-fn need_at_first(who: Musician, first: Round) -> Int {
-  if first.truth?.who == who { true_need(first) } else { first.bid_of(:yvette).blocks }
+fn need_at_first(who: Musician, first: Round) -> Int? {
+  if does_yvette_follow(who, first.order, first.band) { return Int(first.bid_of(:yvette).blocks) }
+  need_told(who, first)
 }
 
-fn true_need(round: Round) -> Int { round.truth?.need else panic("a quiet word was spent here") }
+fn need_told(who: Musician, round: Round) -> Int? {
+  truth = try round.truth
+  if truth.who == who { Int(truth.need) } else { none }
+}

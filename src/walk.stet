@@ -21,7 +21,7 @@ pub data Round {
 }
 
 pub fn Round.bid_of(self, who: Musician) -> Bid {
-  proved require @band.has(who)
+  require @band.has(who)
 
   @bids[@band.seat_of(who)]
 }
