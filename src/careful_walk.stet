@@ -1,6 +1,6 @@
 // The proof that every walk can be read. This code knows the deal, so its claims hold it to making
 // just the moves that the reader chooses.
-import ./band { Seat, last_corner }
+import ./band { Seat, last_corner, seats }
 import ./deal { Deal, does_yvette_follow }
 import ./reader { asked, is_ready, next_move, own_grief }
 import ./walk { Ending, Walk }
@@ -58,11 +58,13 @@ proof fn calls_at_the_right_corner(walk: Walk) {
 
   if walk.earlier.size > 0 { finds_own_grief(walk) }
   if walk.earlier.size >= 3 {
-    reads_musician(walk, 0)
-    reads_musician(walk, 1)
-    reads_musician(walk, 2)
-    reads_musician(walk, 3)
-    reads_musician(walk, 4)
+    // Once the quiet words are spent, the reader is right about each of the five.
+    prove every seat in seats {
+      is_ready(seat, walk.earlier, walk.round)
+        == (walk.griefs().musicians[seat] <= walk.round.corner)
+    } by {
+      reads_musician(walk, seat)
+    }
   }
 }
 
@@ -71,7 +73,6 @@ proof fn finds_own_grief(walk: Walk) {
   claim own_grief(walk.earlier[0]) == walk.griefs().leader
 
   hears_yvette(walk, 0)
-  prove own_grief(walk.earlier[0]) == walk.griefs().leader by { cases walk.round.band }
 }
 
 proof fn reads_musician(walk: Walk, seat: Seat) {

@@ -63,10 +63,7 @@ pub fn Griefs.deepest(self) -> Person {
   claim (result is :leader) == every grief in @musicians { grief < @leader }
 
   var deepest = Person.leader
-  for at, who in @band.members {
-    invariant @has(deepest)
-    invariant @leader <= @of(deepest) and every i in 0..at { @musicians[i] <= @of(deepest) }
-
+  for who in @band.members {
     if @of(:musician(who)) >= @of(deepest) { deepest = :musician(who) }
   }
 

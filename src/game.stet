@@ -97,7 +97,7 @@ fn Game.obey(edit self, command: Command) -> Text {
 fn Game.move(edit self, command: Command) -> Text {
   // Only the call ends a walk, and only a quiet word uses up a memory.
   claim if command is not :call { identical(@stage, old @stage) }
-  claim if command is not :ask(_) { @memories == old @memories }
+  claim if command is not :ask(_) or fails { @memories == old @memories }
 
   match command {
     :pass => {

@@ -177,6 +177,11 @@ fn hear_bids(deal: Deal, corner: Corner, promised: Need?, last_said: Blocks) -> 
     highest = max(highest, bid.blocks)
     last = bid.blocks
     need_before = need
+
+    // This bid keeps its habit, and changes nothing about those that came before it.
+    spec with_bid = Round { ..so_far, bids }
+    prove every i in 0..turn { bids[order[i]] == so_far.bids[order[i]] }
+    prove habits.is_kept(with_bid, turn, deal.griefs, last_said) by { cases who }
   }
 
   Round { band: deal.griefs.band, corner, promised, order, bids }
