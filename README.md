@@ -9,15 +9,21 @@ street dances.
     stet build
     tmp/main             # a random walk
     tmp/main --walk 7    # the same walk every time
+    tmp/main --guests    # a walk with guests, which can take --walk too
+
+Once you know the regulars, let guests sit in. Royal and Junie are then joined by Prof's
+granddaughter Tasha, and by any two of Miss Odile, Desmond, his night nurse Yvette and his oldest
+friend Mr. Alcide. Whom it's best to ask, and whether to raise, depends on who has come.
 
 | Type | To |
 |-|-|
-| `pass` | Walk one more slow block. |
+| `pass`, `p` | Walk one more slow block. |
 | `raise 4` | Top the last bid, and promise that many blocks. A long enough raise lets people stop fibbing. |
 | `ask royal` | Challenge a bid with one of your three quiet words, for the truth and a memory. |
 | `call` | Change from dirge to dance. |
-| `bids` | Look back over the bids. |
-| `habits` | Recall exactly how each musician fibs, if you'd rather not work it out. |
+| `bids` | Look back over the bids, your raises and the speaking order. |
+| `habits` | Recall exactly how each of today's five fibs, if you'd rather not work it out. |
+| `yes`, `guests`, `regulars` | After a walk, start the next one, of the same kind or the kind that you name. |
 | `help`, `quit` | |
 
 This gives walk 7 away:
@@ -26,27 +32,32 @@ This gives walk 7 away:
 
 ## What's proved
 
-The proofs are about the game's rules and numbers. That a line you type makes the move you meant,
-and that the screen puts the result into the right words, is only tested.
+The proofs are about the game's rules and numbers, with the regulars and with all six guest bands.
+That a line you type makes the move you meant, and that the screen puts the result into the right
+words, is only tested.
 
 - **Every walk can be read.** One way of playing (src/reader.stet) always calls the right corner and
-  works out your own grief, from just the bids, the tells and three quiet words. It spends those on
-  Cleo, Miss Odile and Junie, at the first three corners. Spent otherwise, they may not be enough.
+  works out your own grief, from just the bids, the tells, three quiet words and its raises. It
+  spends the words at the first three corners: on Cleo, Miss Odile and Junie, or with guests, on
+  three that it picks by the band and by whom Yvette follows. When Mr. Alcide walks, it raises one
+  at every corner. Played otherwise, a walk may leave you guessing.
 - **The call is judged rightly.** It's too soon exactly when someone, you included, isn't ready, and
-  whoever needs longest drops out. It's too late, and the crowd is leaving, exactly when everyone
-  was ready a corner before. A late call is told how many blocks late it was.
+  whoever needs longest drops out, who is never someone absent. It's too late, and the crowd is
+  leaving, exactly when everyone was ready a corner before. A late call is told how many blocks late
+  it was.
 - **The habits hold.** At every corner of every walk, after any raises, each bid and each tell is
-  exactly what src/habits.stet says, so a tell never misleads. That the `habits` page says the same
-  is only tested.
+  exactly what src/habits.stet says, so a tell never misleads. The guests also keep to its rules on
+  who speaks when. That the `habits` page says the same is only tested.
 - **A quiet word gets the true need,** and a walk has no more than three.
 - **Until the call, griefs show only in the bids, the tells, the quiet words and the crowd.** Where
-  those are the same, two walks answer you alike, apart from a choice of wording that's made by the
-  walk's number. This leaves out a walk's first screen, and it wouldn't stop the game from working
-  out a hint from what you've seen. Those are only tested.
+  those and the band are the same, two walks answer you alike, apart from a choice of wording that's
+  made by the walk's number. This leaves out a walk's first screen, and it wouldn't stop the game
+  from working out a hint from what you've seen. Those are only tested.
 - **Every lie is found.** The list that's made for each person has every bid that wasn't their true
   need, and nothing else. Yours has your raises.
 - **A slip costs nothing.** A line that isn't understood as an allowed move leaves the whole game as
-  it was, and an allowed move is never ignored. No raise runs past the end of the street.
+  it was, and an allowed move is never ignored. Asking for someone who's absent isn't an allowed
+  move. No raise runs past the end of the street.
 - **No walk's number and no typed line can crash the game,** short of running out of memory. Every
   number gives a deal of the kind that these proofs cover.
 
@@ -58,9 +69,13 @@ No rule rests on a check at run time.
 - All the words that are printed: that each scene, memory and reason belongs to the right person,
   and has the right numbers in it. On generated walks, the corners, the `bids` table and the game's
   answers are compared whole, and what the call's scene says about who was ready is checked.
-- That the screen shows enough to win by. A script wins 500 walks of the built program from the
-  screen alone, by the words of `habits`.
-- Understanding what you type, including every one-letter slip in six typical moves.
+- That the screen shows enough to win by. A script wins 500 walks with the regulars and 1,500 with
+  guests, from the built program's screen alone, by the words of `habits`.
+- That the first screen, `habits`, the dance and the repast are about today's five, and that
+  memories aren't repeated across the two kinds of walk.
+- That the six guest bands come up about equally and are no clue to the right corner, that `yes`,
+  `guests` and `regulars` start the right walk, and that the first 1,000 numbers keep their deals.
+- Understanding what you type, including every one-letter slip in seven typical moves.
 - That the reasons are told once when you guess, pass, quit or end the input after the call, and not
   at all if you leave before it.
 - That no corner is a safe guess, that the speaking order varies, and that five ways of taking the
