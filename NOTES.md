@@ -5,6 +5,10 @@
 - **What does `regulars` say after a guest walk?** Walks without guests keep their words, but "the
   same five people" would be untrue there, and a run that began with `--guests` has never met Cleo.
   So that one screen says that the regulars are back, and repeats the hints at their habits.
+- **Are guest walks hard enough?** They're dealt as freely as the regulars' are. With perfect
+  deduction, always asking Tasha, Yvette and Miss Odile (when they walk) and raising one for
+  Mr. Alcide wins about 99 in 100. A raise only matters when Miss Odile and Mr. Alcide both walk,
+  and then on about 3 in 100. To need more thought, the deals would have to be picked for it.
 
 ## Rules that must always hold
 
@@ -30,7 +34,8 @@ These hold with the regulars, and with every band that has guests.
 - Nobody overhears a quiet word, so it changes no later bid.
 - If several people aren't ready, the one who needs longest drops out, and in a tie it isn't you.
 - The crowd is seen leaving only after the right corner has gone by.
-- After the call, you're asked at which corner you were ready. Your answer doesn't change the ending.
+- After the call, you're asked at which corner you were ready. Your answer doesn't change the
+  ending.
 - A raise that isn't your true need counts as one lie, however long it stands, and gets its reason.
 - A musician's reason describes their habit, and not each bid. Royal says that he took two off even
   if he only needed one.
@@ -53,7 +58,7 @@ These hold with the regulars, and with every band that has guests.
   the corner where it runs out, he tells the truth and strums. With no raise standing he never does.
 - Every guest walk's first screen hints at the habits of its five, and says why the missing regulars
   aren't playing. `habits` gives just those five.
-- Nobody who's absent bids, plays in a scene, drops out or is listed at the repast, though Miss Odile
-  always asks her question there.
+- Nobody who's absent bids, plays in a scene, drops out or is listed at the repast, though Miss
+  Odile always asks her question there.
 - Asking for someone who's absent says so and costs nothing, even with no quiet word to spend.
 - Guests answer to their names and instruments, and Mr. Alcide with or without "Mr" or "Mr.".
