@@ -23,10 +23,10 @@ fn dance(band: Band) -> Text {
   }
 
   """
-    Royal comes in underneath like a river, and "Didn't He Ramble" goes up with all six of you inside
-    it. Every umbrella opens at once. The barber is dancing. The ladies in white are dancing. Men who
-    were his worst students in 1985 are buckjumping on top of somebody's porch, and somebody is up
-    there with them.
+    Royal comes in underneath like a river, and "Didn't He Ramble" goes up with all six of you
+    inside it. Every umbrella opens at once. The barber is dancing. The ladies in white are dancing.
+    Men who were his worst students in 1985 are buckjumping on top of somebody's porch, and somebody
+    is up there with them.
 
     {choruses} Nobody was hurried and nobody was kept waiting, and for one whole chorus you would
     swear there's a second cornet, just behind the beat, where he always was.
@@ -90,9 +90,9 @@ fn drops_out(who: Musician) -> Str {
       goes on with nobody to answer you.
       """
     :yvette => """
-      Yvette lifts the tambourine, and it shivers, and she can't make it stop. She presses it flat to
-      her chest and steps back among the neighbors. She has been on duty since the night he died, and
-      nobody had thought to relieve her.
+      Yvette lifts the tambourine, and it shivers, and she can't make it stop. She presses it flat
+      to her chest and steps back among the neighbors. She has been on duty since the night he died,
+      and nobody had thought to relieve her.
       """
     :alcide => """
       Mr. Alcide turns to his right to catch the tempo, as he has since he was a boy, and there's

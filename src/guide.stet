@@ -44,8 +44,9 @@ fn who_walks(band: Band) -> Text {
   if band is :regulars {
     return """
       They all fib. Royal bids low out of pride, and polishes his horn when he does. Young Junie
-      echoes whoever spoke last. Your cousin Cleo and Miss Odile, who has buried two husbands, may bid
-      high to buy you time. Desmond drove in from Houston last night, and hates to hold anybody up.
+      echoes whoever spoke last. Your cousin Cleo and Miss Odile, who has buried two husbands, may
+      bid high to buy you time. Desmond drove in from Houston last night, and hates to hold anybody
+      up.
       """
   }
 

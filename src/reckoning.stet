@@ -183,15 +183,15 @@ fn reasons_of(who: Musician) -> Str {
       "I wasn't counting mine. I was counting the blocks that one of us would walk alone. He never
       once let a child walk home from practice by themselves."
 
-      "People kept asking how I was, and I couldn't have told them. But I could see how far apart you
-      and me were, so I said that. You've got his horn. That makes you my people."
+      "People kept asking how I was, and I couldn't have told them. But I could see how far apart
+      you and me were, so I said that. You've got his horn. That makes you my people."
 
       "He taught me to tune by listening to the gap between two horns, and never mind my own. So I
       bid the gap between us. I wanted to do one thing today just how he showed me."
       """
     :yvette => """
-      "Whoever spoke before me, I said what they really needed. Twenty-two years of nights, you learn
-      to chart the patient and not what the patient tells you."
+      "Whoever spoke before me, I said what they really needed. Twenty-two years of nights, you
+      learn to chart the patient and not what the patient tells you."
 
       "I gave you the true count for the one just ahead of me. He made me promise to look in on his
       band, and I have never missed my rounds."
