@@ -2,13 +2,10 @@
 
 ## Open questions about the spec
 
-- **What does `regulars` say after a guest walk?** Walks without guests keep their words, but "the
-  same five people" would be untrue there, and a run that began with `--guests` has never met Cleo.
-  So that one screen says that the regulars are back, and repeats the hints at their habits.
-- **Are guest walks hard enough?** They're dealt as freely as the regulars' are. With perfect
-  deduction, always asking Tasha, Yvette and Miss Odile (when they walk) and raising one for
-  Mr. Alcide wins about 99 in 100. A raise only matters when Miss Odile and Mr. Alcide both walk,
-  and then on about 3 in 100. To need more thought, the deals would have to be picked for it.
+- **Does `back` return a quiet word that was spent at the corner you back out of?** The ticket wants
+  "everything as it stood when you left it", but then `pass`, `ask` and `back` would get any number
+  of truths, against rule 4. So the word stays spent, and the count in "Your move" is the one thing
+  that can differ from when you left.
 
 ## Rules that must always hold
 
@@ -21,8 +18,11 @@ These hold with the regulars, and with every band that has guests.
 3. Each musician's habit is the same on every walk, and a tell never misleads me.
 4. A quiet word always gets me the truth and a memory, and I never get more than three.
 5. Nobody tells me my own grief until the walk is over.
-6. Every lie is owned up to at the end, with its kind or proud reason.
+6. Every lie is owned up to at the end, with its kind or proud reason. Bids at a corner that I
+   backed out of count as never made.
 7. A slip of the keyboard, or a move that isn't allowed, costs me nothing.
+8. If I go back and pass again, I see the same bids and tells as the first time.
+9. Going back never undoes a raise.
 
 ## Other rules
 
@@ -30,7 +30,12 @@ These hold with the regulars, and with every band that has guests.
   corner is never before the 4th. At the 10th you can't walk on.
 - The speaking order changes at each corner, but Cleo or Tasha always opens the first.
 - A raise binds you: you can't call until its blocks are walked.
-- A quiet word doesn't end your turn, and there's one to a corner.
+- `back` takes back your last pass, and can be repeated. It's refused once the crowd is leaving, at
+  a corner that you came to by a raise, and at the first corner. If two apply, the first is given.
+- `back` has no short form, isn't offered in "Your move", and is only understood before the call.
+- A quiet word doesn't end your turn, and there's one to a corner, however often you come to it.
+- A quiet word and its memory stay spent when you back out of their corner. `bids` leaves out that
+  whole corner, and shows its truth again once you return, by a pass or a raise.
 - Nobody overhears a quiet word, so it changes no later bid.
 - If several people aren't ready, the one who needs longest drops out, and in a tie it isn't you.
 - The crowd is seen leaving only after the right corner has gone by.
