@@ -114,6 +114,9 @@ pub fn refused(refusal: Refusal, round: Round) -> Text {
     :absent(who) => "{who.called} isn't walking today."
     :no_words_left => "You have no quiet words left. You'll have to go by what you see."
     :word_spent_here => "There's only time for one quiet word at a corner."
+    :crowd_leaving => "There's no calling them back now."
+    :came_by_raise => "You raised to get here, and a leader's word is good."
+    :at_the_start => "You haven't walked a block yet."
   })
 }
 

@@ -103,6 +103,9 @@ test "a refusal gives its own reason" {
     (Refusal.absent(:tasha), "Tasha isn't walking today."),
     (Refusal.no_words_left, "no quiet words left."),
     (Refusal.word_spent_here, "one quiet word at a corner."),
+    (Refusal.crowd_leaving, "There's no calling them back now."),
+    (Refusal.came_by_raise, "You raised to get here, and a leader's word is good."),
+    (Refusal.at_the_start, "You haven't walked a block yet."),
   )
 
   expect unwrapped(refused(refusal, walk.round)).contains(reason)

@@ -38,10 +38,6 @@ pub fn Round.smallest_raise(self) -> Int { max(@last_bid(), @blocks_owed()) + 1 
 
 pub fn Round.blocks_to_gate(self) -> Need { last_corner - @corner }
 
-fn Round.words_spent(self) -> Int {
-  if @truth is none { 0 } else { 1 }
-}
-
 // All that the leader can see at a corner.
 pub data View { round: Round, words_left: Size, is_crowd_leaving: Bool }
 
@@ -50,10 +46,13 @@ pub type Walk {
   pub readonly round: Round,
   pub readonly earlier: List<Round> = [],
   pub readonly words_left: Size = quiet_words,
+  // By corner. Going back drops a round, but what the leader was told there can't be unheard.
+  pub readonly truths: [Truth?; last_corner] = [none; last_corner],
 }
-  // Every truth was paid for with a quiet word.
-  claim @earlier.sum(round => round.words_spent()) + @round.words_spent() + @words_left
-    == quiet_words
+  // Every truth was paid for with a quiet word, even at a corner that was backed out of.
+  claim @truths.count(truth => truth is not none) + @words_left == quiet_words
+  claim @round.truth == @truths[@round.corner - 1]
+  claim every round in @earlier { round.truth == @truths[round.corner - 1] }
   claim @round.band == @deal.griefs.band
   claim is_readable(@round.bids, @deal.griefs, @round.corner)
   // No promise can leave the leader stuck at the gate, unable to walk on or to call.
@@ -113,6 +112,9 @@ pub type Refusal =
   | absent(Musician)
   | no_words_left
   | word_spent_here
+  | crowd_leaving
+  | came_by_raise
+  | at_the_start
 
 pub type Verdict =
   | too_soon(Person)  // who drops out
@@ -238,11 +240,19 @@ fn Walk.walk_on(edit self, raised: Need?) {
   @earlier.push(Round { ..@round, raised })
   prove every at, round in @earlier { follows(round, @earlier.get(at - 1), @deal.griefs) }
   @round = hear_bids(@deal, @round.corner + 1, promised, @round.last_bid())
+  @round.truth = @truths[@round.corner - 1]
 }
 
 proof fn raise_changes_nothing_said(round: Round, raised: Need?, before: Round?, griefs: Griefs) {
   require follows(round, before, griefs)
   claim follows(Round { ..round, raised }, before, griefs)
+}
+
+// Takes back the last pass. A quiet word that was spent here stays spent.
+pub fn Walk.back(edit self) {
+  if @view().is_crowd_leaving { fail Refusal.crowd_leaving }
+  if @earlier.last()?.raised is not none { fail Refusal.came_by_raise }
+  @round = @earlier.pop() else fail Refusal.at_the_start
 }
 
 // Spends a quiet word on one musician's bid. Nobody else hears, so no later bid changes.
@@ -264,6 +274,7 @@ pub fn Walk.challenge(edit self, who: Musician) -> Need {
   if @round.truth is not none { fail Refusal.word_spent_here }
   need = @deal.griefs.need(:musician(who), @round.corner)
   @round.truth = Truth { who, need }
+  @truths[@round.corner - 1] = @round.truth
   @words_left -= 1
   need
 }

@@ -119,3 +119,56 @@ test "Yvette speaks for whoever is just before her at that corner" {
   walk.pass()
   expect (walk.round.bid_of(:royal).blocks, walk.round.bid_of(:yvette).blocks) == (2, 4)
 }
+
+test "going back undoes one pass at a time, as far as the first corner" {
+  var walk = walk_with()
+  pass_until(edit walk, 6)
+  for corner in reverse 1..6 {
+    var direct = walk_with()
+    pass_until(edit direct, corner)
+    walk.back()
+    expect walk == direct
+  }
+
+  expect walk.back() fails :at_the_start
+}
+
+test "going back stops at a raise, even one that has run out" {
+  var walk = walk_with(leader: 8)
+  walk.raise(5)
+  raised = copy walk
+  pass_until(edit walk, 7)
+  for _ in 0..5 { walk.back() }
+  expect walk.back() fails :came_by_raise
+  expect walk == raised
+}
+
+test "there's no going back once the crowd is leaving" {
+  var walk = walk_with()
+  pass_until(edit walk, each(7..=10))
+  expect walk.back() fails :crowd_leaving
+}
+
+test "going back returns no quiet word" {
+  var walk = walk_with()
+  pass_until(edit walk, 4)
+  for _ in 0..3 {
+    _ = walk.challenge(:royal)
+    walk.back()
+  }
+
+  expect walk.challenge(:cleo) fails :no_words_left
+}
+
+test "a corner keeps its one quiet word, however you come to it again" {
+  var walk = walk_with()
+  _ = walk.challenge(:cleo)
+  walk.pass()
+  _ = walk.challenge(:royal)
+  walk.back()
+  expect walk.rounds().map(round => round.truth) == [Truth { who: :cleo, need: 2 }]
+  expect walk.challenge(:junie) fails :word_spent_here
+  if each(true, false) { walk.pass() } else { walk.raise(5) }
+  expect walk.round.truth == Truth { who: :royal, need: 4 }
+  expect walk.challenge(:junie) fails :word_spent_here
+}
