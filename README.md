@@ -18,6 +18,7 @@ friend Mr. Alcide. Whom it's best to ask, and whether to raise, depends on who h
 | Type | To |
 |-|-|
 | `pass`, `p` | Walk one more slow block. |
+| `back` | Take back your last pass, unless people have begun to go home. It never undoes a raise, or returns a quiet word. |
 | `raise 4` | Top the last bid, and promise that many blocks. A long enough raise lets people stop fibbing. |
 | `ask royal` | Challenge a bid with one of your three quiet words, for the truth and a memory. |
 | `call` | Change from dirge to dance. |

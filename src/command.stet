@@ -5,6 +5,7 @@ import ./prose
 
 pub type Command =
   | pass
+  | back
   | raise(Int?)   // none if no number was given
   | ask(Person?)  // none if no known name was given
   | call
@@ -17,12 +18,13 @@ pub type Command =
   | help
   | quit
 
-// A move can't be taken back, so a line has to be just that move. "pass the hat" isn't one.
+// Most moves can't be taken back, so a line has to be just that move. "pass the hat" isn't one.
 pub fn parse(line: Str) -> Command? {
   lowered = line.lower_ascii()
   words = lowered.words().list()
   match words {
     ["pass" | "p"] => :pass
+    ["back"] => :back
     ["raise", "to", number] | ["raise", number] => :raise(parse_number(number))
     ["raise", ..] => :raise(none)
     ["ask" | "challenge", "miss", name] | ["ask" | "challenge", name] => :ask(parse_person(name))
@@ -54,6 +56,8 @@ fn parse_person(word: Str) -> Person? {
 }
 
 expect parse("  PASS ") == :pass
+expect parse("Back") == :back
+expect parse("b") is none
 expect parse("raise 4") == :raise(4)
 expect parse("Raise to five") == :raise(5)
 expect parse("raise") == :raise(none)

@@ -23,13 +23,13 @@ test "a number means the same in words as in digits" {
   }
 }
 
-// Whether the game might act on a line, in a way that can't be taken back.
+// Whether the game might act on a line, in a way that changes the walk.
 fn is_move(line: Str) -> Bool {
-  parse(line) is some(:pass | :raise(some(_)) | :ask(some(:musician(_))) | :call | :quit)
+  parse(line) is some(:pass | :back | :raise(some(_)) | :ask(some(:musician(_))) | :call | :quit)
 }
 
 fn each_move() -> Text {
-  each("pass", "call", "quit", "raise five", "ask cleo", "ask miss odile", "ask mr alcide")
+  each("pass", "back", "call", "quit", "raise five", "ask cleo", "ask miss odile", "ask mr alcide")
 }
 
 test "a move with a letter left out, added or changed isn't taken for any move" {

@@ -104,6 +104,10 @@ fn Game.move(edit self, command: Command) -> Text {
       @walk.pass()
       @corner()
     }
+    :back => {
+      @walk.back()
+      paragraphs("You think better of it.") + @corner()
+    }
     :raise(some(blocks)) => {
       @walk.raise(blocks)
       street.raised(blocks) + @corner()

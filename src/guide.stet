@@ -95,6 +95,8 @@ fn hint(who: Musician) -> Str {
 
 pub const help = """
     pass      Walk one more slow block. A lone 'p' is a pass too.
+    back      Take back your last pass, unless people have begun to go home. It
+              never undoes a raise, or returns a quiet word.
     raise N   Top the last bid, and walk on. You can't call until those N blocks
               are walked. But when the leader asks for enough, people have less
               reason to fib.

@@ -90,3 +90,7 @@ test "the regulars are introduced again only after a walk with guests" {
 test "the help says how to walk with guests" {
   expect ["'guests'", "'regulars'", "--guests"].all(word => help.contains(word))
 }
+
+test "the help lists back" {
+  expect help.contains("\n  back      Take back your last pass")
+}
