@@ -288,6 +288,7 @@ type Small = Int where -1 <= it <= 11
 
 type Typed =
   | pass
+  | back
   | raise(Small)
   | ask(Musician)
   | call
@@ -301,6 +302,7 @@ type Typed =
 fn Typed.line(self) -> Text {
   match self {
     :pass => "pass"
+    :back => "back"
     :raise(blocks) => "raise {blocks}"
     :ask(who) => "ask {who.called}"
     :call => "call"
@@ -350,6 +352,10 @@ fn expected_answer(edit walk: Walk, edit memories: Memories, number: u32, step: 
       walk.pass()
       screen_of(walk, number)
     }
+    :back => {
+      walk.back()
+      "You think better of it.\n\n" + screen_of(walk, number)
+    }
     :raise(blocks) => {
       walk.raise(blocks)
       street.raised(blocks) + screen_of(walk, number)
@@ -368,6 +374,7 @@ fn expected_answer(edit walk: Walk, edit memories: Memories, number: u32, step: 
 fn line_for(step: Step) -> Text {
   match step {
     :pass => "pass"
+    :back => "back"
     :raise(blocks) => "raise {blocks}"
     :ask(who) => "ask {who.called}"
   }
@@ -421,6 +428,32 @@ test "walk after walk, each answer is about the walk that's being played, and sa
         + guide.another_walk(ending.griefs.band, walk.round.band)
         + screen_of(walk, number)
   }
+}
+
+test "anywhere on any walk, passes that are taken back leave no trace, and repeat word for word" (
+  drawn: AnyDeal,
+  steps: List<Step>,
+  number: u32,
+) {
+  var game = Game { ..Game(number), walk: walk_after(drawn.deal(), steps) }, screens = List<Text>()
+  before = copy game
+  while game.walk.round.corner < drawn.griefs.right_corner() { screens.push(game.answer("pass")) }
+  for _ in screens { _ = game.answer("back") }
+  expect game == before
+  for screen in screens { expect game.answer("pass") == screen }
+}
+
+test "however you go back and forth, asking at every turn gets three truths" (
+  number: u32,
+  kind: Kind,
+  steps: List<Step>,
+) {
+  var game = Game(number, kind), text = game.answer("ask royal")
+  for step in steps + [:pass, :pass] {
+    text += game.answer(line_for(step)) + game.answer("ask royal")
+  }
+
+  expect text.count("You fall in beside") == 3
 }
 
 test "however you go on from the call, you hear the reasons once" {

@@ -40,7 +40,7 @@ pub data AnyDeal { griefs: Griefs, orders: [Order; 10] } where griefs.right_corn
 
 pub fn AnyDeal.deal(self) -> Deal { Deal.arranged(@griefs, @orders) }
 
-pub type Step = pass | raise(Need) | ask(Musician)
+pub type Step = pass | back | raise(Need) | ask(Musician)
 
 // Takes those of the steps that are allowed.
 pub fn walk_after(deal: Deal, steps: [Step]) -> Walk {
@@ -48,6 +48,7 @@ pub fn walk_after(deal: Deal, steps: [Step]) -> Walk {
   for step in steps {
     match step {
       :pass => walk.pass() catch _ {}
+      :back => walk.back() catch _ {}
       :raise(blocks) => walk.raise(blocks) catch _ {}
       :ask(who) => {
         _ = walk.challenge(who) catch _ { continue }
