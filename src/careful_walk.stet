@@ -18,6 +18,7 @@ pub fn read_carefully(deal: Deal) -> Ending {
     next_move(walk.earlier, walk.round) == :raise_one and blocks == 1
   }
 
+  claim Walk.back never called
   claim succeeds and last Walk.call returned ending and identical(result, ending)
 
   var walk = Walk(deal)
@@ -43,6 +44,7 @@ spec fn is_on_course(walk: Walk) -> Bool {
     and (every at in 0..min(walk.earlier.size, 3) { walk.earlier[at].truth?.who == plan[at] })
     and (walk.round.truth is none
       or walk.earlier.size < 3 and walk.round.truth?.who == plan[walk.earlier.size])
+    and (every at, truth in walk.truths { at < walk.round.corner or truth is none })
     and walk.round.blocks_owed() == 0
     and (walk.round.promised is not none)
       == (walk.round.band.has(:alcide) and walk.round.corner > 1)

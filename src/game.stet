@@ -37,6 +37,7 @@ spec fn Game.allows(self, command: Command) -> Bool {
   match (@stage, command) {
     (_, :quit) => true
     (:walking, :pass) => round.corner < last_corner
+    (:walking, :back) => @walk.may_go_back()
     (:walking, :raise(some(blocks))) => blocks > round.bids[round.order[4]].blocks
       and blocks > promised
       and round.corner + blocks <= last_corner
@@ -175,6 +176,7 @@ pub fn hides_the_griefs(take one: Game, take other: Game, line: Str) -> Bool fai
   // The prover needs the moves one at a time.
   spec typed = command.parse(line)
   prove if typed is some(:pass) { answers.0 == answers.1 }
+  prove if typed is some(:back) { answers.0 == answers.1 }
   prove if typed is some(:raise(_)) { answers.0 == answers.1 }
   prove if typed is some(:ask(_)) { answers.0 == answers.1 }
   prove if typed is some(:call) { answers.0 == answers.1 }

@@ -53,18 +53,22 @@ pub type Walk {
   claim @truths.count(truth => truth is not none) + @words_left == quiet_words
   claim @round.truth == @truths[@round.corner - 1]
   claim every round in @earlier { round.truth == @truths[round.corner - 1] }
+  claim every at, told in @truths {
+    if told is some(truth) { is_true_need(truth.who, truth.need, @deal.griefs, at + 1) }
+  }
   claim @round.band == @deal.griefs.band
   claim is_readable(@round.bids, @deal.griefs, @round.corner)
   // No promise can leave the leader stuck at the gate, unable to walk on or to call.
   claim @round.blocks_owed() <= @round.blocks_to_gate()
+  claim every round in @earlier { round.blocks_owed() <= round.blocks_to_gate() }
   // There's a round for each corner so far, and in every one the band kept to its habits.
   claim @round.corner == @earlier.size + 1 and @round.raised is none
   claim follows(@round, @earlier.last(), @deal.griefs)
   claim every at, round in @earlier {
     round.corner == at + 1 and follows(round, @earlier.get(at - 1), @deal.griefs)
   }
-  // The first corner's signs can still be read later on.
-  claim @earlier.is_empty() or is_readable(@earlier[0].bids, @deal.griefs, 1)
+  // A corner's signs can still be read later on.
+  claim every round in @earlier { is_readable(round.bids, @deal.griefs, round.corner) }
 
 // Whether this is a true account of the corner after `before`, which is none for the first.
 spec fn follows(round: Round, before: Round?, griefs: Griefs) -> Bool {
@@ -196,11 +200,8 @@ pub fn Walk.pass(edit self) {
   claim fails == (old @round.corner == last_corner)
   claim if fails { identical(self, old self) } else { @round.corner == old @round.corner + 1 }
   claim if succeeds { @earlier == old @earlier + [old @round] }
-  claim if succeeds {
-    @round.truth is none and @round.blocks_owed() == max(old @round.blocks_owed() - 1, 0)
-  }
-
-  claim @words_left == old @words_left and @deal == old @deal
+  claim if succeeds { @round.blocks_owed() == max(old @round.blocks_owed() - 1, 0) }
+  claim @words_left == old @words_left and @truths == old @truths and @deal == old @deal
 
   if @round.corner == last_corner { fail Refusal.at_the_gate }
   @walk_on(none)
@@ -216,10 +217,10 @@ pub fn Walk.raise(edit self, blocks: Int) {
   }
 
   claim if succeeds {
-    @earlier == old @earlier + [Round { ..old @round, raised: blocks }] and @round.truth is none
+    @earlier == old @earlier + [Round { ..old @round, raised: blocks }]
   }
 
-  claim @words_left == old @words_left and @deal == old @deal
+  claim @words_left == old @words_left and @truths == old @truths and @deal == old @deal
 
   if blocks < @round.smallest_raise() { fail Refusal.raise_too_small }
   if blocks > @round.blocks_to_gate() { fail Refusal.raise_past_the_gate }
@@ -229,9 +230,9 @@ pub fn Walk.raise(edit self, blocks: Int) {
 fn Walk.walk_on(edit self, raised: Need?) {
   proved require @round.corner < last_corner and (raised else 0) <= @round.blocks_to_gate()
   claim @earlier == old @earlier + [Round { ..old @round, raised }]
-  claim @round.corner == old @round.corner + 1 and @round.truth is none
+  claim @round.corner == old @round.corner + 1
   claim (@round.promised else -1) == (raised else old @round.blocks_owed()) - 1
-  claim @words_left == old @words_left and @deal == old @deal
+  claim @words_left == old @words_left and @truths == old @truths and @deal == old @deal
 
   // A promise still stands, as a bid of none, at the corner where it runs out.
   owed = raised else @round.blocks_owed()
@@ -250,9 +251,20 @@ proof fn raise_changes_nothing_said(round: Round, raised: Need?, before: Round?,
 
 // Takes back the last pass. A quiet word that was spent here stays spent.
 pub fn Walk.back(edit self) {
+  claim succeeds == (old self).may_go_back()
+  claim if fails { identical(self, old self) } else { @earlier + [@round] == old @earlier }
+  claim @words_left == old @words_left and @truths == old @truths and @deal == old @deal
+
   if @view().is_crowd_leaving { fail Refusal.crowd_leaving }
   if @earlier.last()?.raised is not none { fail Refusal.came_by_raise }
   @round = @earlier.pop() else fail Refusal.at_the_start
+}
+
+// The leader came here by a pass, and nobody has begun to go home.
+pub spec fn Walk.may_go_back(self) -> Bool {
+  @earlier.last() is some(before)
+    and before.raised is none
+    and not is_everyone_ready(@griefs(), @round.corner - 1)
 }
 
 // Spends a quiet word on one musician's bid. Nobody else hears, so no later bid changes.
@@ -267,6 +279,7 @@ pub fn Walk.challenge(edit self, who: Musician) -> Need {
       and @round == Round { ..old @round, truth: Truth { who, need: result } }
   }
 
+  claim every at, truth in @truths { at + 1 == @round.corner or truth == (old @truths)[at] }
   claim @deal == old @deal
 
   if not @round.band.has(who) { fail Refusal.absent(who) }
