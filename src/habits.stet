@@ -43,6 +43,22 @@ pub spec fn is_kept(round: Round, turn: Turn, griefs: Griefs, carried_over: Int)
     }
 }
 
+// Two rounds that begin alike, and keep the habits, agree for any number of turns.
+pub proof fn leave_no_choice(
+  one: Round,
+  other: Round,
+  griefs: Griefs,
+  carried_over: Int,
+  turns: Size,
+) {
+  require turns <= 5
+  require one.corner == other.corner and one.promised == other.promised and one.order == other.order
+  require are_kept(one, griefs, carried_over) and are_kept(other, griefs, carried_over)
+  claim every turn in 0..turns { one.bids[one.order[turn]] == other.bids[one.order[turn]] }
+
+  if turns > 0 { leave_no_choice(one, other, griefs, carried_over, turns - 1) }
+}
+
 spec fn speaks_in_turn(round: Round, turn: Turn, band: Band) -> Bool {
   match band.members[round.order[turn]] {
     :cleo | :tasha => round.corner > 1 or turn == 0

@@ -67,6 +67,9 @@ pub type Walk {
   claim every at, round in @earlier {
     round.corner == at + 1 and follows(round, @earlier.get(at - 1), @deal.griefs)
   }
+  // The deal settles who speaks when, however often the leader comes to a corner.
+  claim @round.order == @deal.orders[@round.corner - 1]
+  claim every round in @earlier { round.order == @deal.orders[round.corner - 1] }
   // A corner's signs can still be read later on.
   claim every round in @earlier { is_readable(round.bids, @deal.griefs, round.corner) }
 
@@ -255,6 +258,12 @@ pub fn Walk.back(edit self) {
   claim if fails { identical(self, old self) } else { @earlier + [@round] == old @earlier }
   claim @words_left == old @words_left and @truths == old @truths and @deal == old @deal
 
+  // No raise is undone, and no promised block is let off.
+  claim every at, round in old @earlier { round.raised is none or @earlier.get(at) == round }
+  claim if old @round.promised is some(blocks) {
+    @round.corner + @round.blocks_owed() == old @round.corner + blocks
+  }
+
   if @view().is_crowd_leaving { fail Refusal.crowd_leaving }
   if @earlier.last()?.raised is not none { fail Refusal.came_by_raise }
   @round = @earlier.pop() else fail Refusal.at_the_start
@@ -266,6 +275,22 @@ pub spec fn Walk.may_go_back(self) -> Bool {
     and before.raised is none
     and not is_everyone_ready(@griefs(), @round.corner - 1)
 }
+
+// What's said at a corner depends only on the deal and on the raises before it. So whoever goes
+// back, however far, and passes again, sees the same bids and tells, whomever they ask on the way.
+pub proof fn same_raises_same_bids(first: Walk, again: Walk, at: Size) {
+  require first.deal == again.deal and at <= first.earlier.size and at <= again.earlier.size
+  require every before in 0..at { first.earlier[before].raised == again.earlier[before].raised }
+  claim first.round_at(at).bids == again.round_at(at).bids
+  claim first.round_at(at).order == again.round_at(at).order
+  claim first.round_at(at).promised == again.round_at(at).promised
+
+  if at > 0 { same_raises_same_bids(first, again, at - 1) }
+  carried_over = if at > 0 { first.earlier[at - 1].last_bid() } else { 0 }
+  habits.leave_no_choice(first.round_at(at), again.round_at(at), first.griefs(), carried_over, 5)
+}
+
+spec fn Walk.round_at(self, at: Int) -> Round { @earlier.get(at) else @round }
 
 // Spends a quiet word on one musician's bid. Nobody else hears, so no later bid changes.
 pub fn Walk.challenge(edit self, who: Musician) -> Need {
