@@ -41,7 +41,7 @@ words, is only tested.
   works out your own grief, from just the bids, the tells, three quiet words and its raises. It
   spends the words at the first three corners: on Cleo, Miss Odile and Junie, or with guests, on
   three that it picks by the band and by whom Yvette follows. When Mr. Alcide walks, it raises one
-  at every corner. Played otherwise, a walk may leave you guessing.
+  at every corner. It never goes back. Played otherwise, a walk may leave you guessing.
 - **The call is judged rightly.** It's too soon exactly when someone, you included, isn't ready, and
   whoever needs longest drops out, who is never someone absent. It's too late, and the crowd is
   leaving, exactly when everyone was ready a corner before. A late call is told how many blocks late
@@ -49,13 +49,18 @@ words, is only tested.
 - **The habits hold.** At every corner of every walk, after any raises, each bid and each tell is
   exactly what src/habits.stet says, so a tell never misleads. The guests also keep to its rules on
   who speaks when. That the `habits` page says the same is only tested.
-- **A quiet word gets the true need,** and a walk has no more than three.
+- **A quiet word gets the true need,** and a walk has no more than three. Going back returns none.
+- **Going back undoes one pass, and never a raise.** It's allowed exactly when you came by a pass
+  and the crowd isn't leaving. It drops the corner that you're at, keeps the earlier ones as they
+  were, and lets you off no block that you promised. Which refusal you're given is only tested.
+- **Passing again gives the same bids and tells.** At any corner, they and the speaking order depend
+  only on the deal and on your raises before it.
 - **Until the call, griefs show only in the bids, the tells, the quiet words and the crowd.** Where
   those and the band are the same, two walks answer you alike, apart from a choice of wording that's
   made by the walk's number. This leaves out a walk's first screen, and it wouldn't stop the game
   from working out a hint from what you've seen. Those are only tested.
 - **Every lie is found.** The list that's made for each person has every bid that wasn't their true
-  need, and nothing else. Yours has your raises.
+  need, and nothing else. Yours has your raises. Bids that you backed out of count as never made.
 - **A slip costs nothing.** A line that isn't understood as an allowed move leaves the whole game as
   it was, and an allowed move is never ignored. Asking for someone who's absent isn't an allowed
   move. No raise runs past the end of the street.
@@ -76,7 +81,7 @@ No rule rests on a check at run time.
   memories aren't repeated across the two kinds of walk.
 - That the six guest bands come up about equally and are no clue to the right corner, that `yes`,
   `guests` and `regulars` start the right walk, and that the first 1,000 numbers keep their deals.
-- Understanding what you type, including every one-letter slip in seven typical moves.
+- Understanding what you type, including every one-letter slip in eight typical moves.
 - That the reasons are told once when you guess, pass, quit or end the input after the call, and not
   at all if you leave before it.
 - That no corner is a safe guess, that the speaking order varies, and that five ways of taking the
