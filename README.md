@@ -38,14 +38,13 @@ That a line you type makes the move you meant, and that the screen puts the resu
 words, is only tested.
 
 - **Every walk can be read.** One way of playing (src/reader.stet) always calls the right corner and
-  works out your own grief, from just the bids, the tells, three quiet words and its raises. It
-  spends the words at the first three corners: on Cleo, Miss Odile and Junie, or with guests, on
-  three that it picks by the band and by whom Yvette follows. When Mr. Alcide walks, it raises one
-  at every corner. It never goes back. Played otherwise, a walk may leave you guessing.
-- **The call is judged rightly.** It's too soon exactly when someone, you included, isn't ready, and
-  whoever needs longest drops out, who is never someone absent. It's too late, and the crowd is
-  leaving, exactly when everyone was ready a corner before. A late call is told how many blocks late
-  it was.
+  works out your own grief, from just what a player sees and hears. It uses a quiet word at each of
+  the first three corners. With the regulars it asks Cleo, Miss Odile and Junie. With guests, whom
+  it asks depends on who walks and on whom Yvette follows. When Mr. Alcide walks, it raises one in
+  place of each pass. It never goes back. Played otherwise, a walk may leave you guessing.
+- **The call is judged rightly.** It's too soon exactly when someone, you included, isn't ready.
+  Then whichever of you six needs longest drops out. It's too late, and the crowd is leaving,
+  exactly when everyone was ready a corner before. A late call is told how many blocks late it was.
 - **The habits hold.** At every corner of every walk, after any raises, each bid and each tell is
   exactly what src/habits.stet says, so a tell never misleads. The guests also keep to its rules on
   who speaks when. That the `habits` page says the same is only tested.
@@ -54,21 +53,23 @@ words, is only tested.
   and the crowd isn't leaving. It drops the corner that you're at, keeps the earlier ones as they
   were, and lets you off no block that you promised. Which refusal you're given is only tested.
 - **Passing again gives the same bids and tells.** At any corner, they and the speaking order depend
-  only on the deal and on your raises before it.
-- **Until the call, griefs show only in the bids, the tells, the quiet words and the crowd.** Where
-  those and the band are the same, two walks answer you alike, apart from a choice of wording that's
-  made by the walk's number. This leaves out a walk's first screen, and it wouldn't stop the game
-  from working out a hint from what you've seen. Those are only tested.
-- **Every lie is found.** The list that's made for each person has every bid that wasn't their true
-  need, and nothing else. Yours has your raises. Bids that you backed out of count as never made.
-- **A slip costs nothing.** A line that isn't understood as an allowed move leaves the whole game as
-  it was, and an allowed move is never ignored. Asking for someone who's absent isn't an allowed
-  move. No raise runs past the end of the street.
+  only on which walk it is and on the raises that you've made so far.
+- **Until the call, the game's answers give away no grief.** They depend only on what you can see:
+  who walks, the speaking order, the bids and tells, your moves, the quiet words and the crowd. The
+  walk's number also picks among wordings. It isn't proved that who walks and who speaks when are no
+  clue in themselves. Nor is it proved that a walk's first screen gives nothing away, or that the
+  game never works out a hint from what you've seen.
+- **Every lie is found.** Each musician's list for the repast has every bid that wasn't their true
+  need, and nothing else. Yours has every raise that wasn't your true need. Bids that you backed out
+  of count as never made.
+- **A slip costs nothing, unless it makes another allowed move,** as `raise 7` for `raise 6` can.
+  A line that isn't an allowed move, such as asking for someone who's absent, leaves the whole game
+  as it was. An allowed move is never ignored. No raise runs past the end of the street.
 - **No walk's number and no typed line can crash the game,** short of running out of memory. Every
-  number gives a deal of the kind that these proofs cover.
+  number gives a walk that these proofs cover.
 
-The compiler also checks that only src/game.stet turns a walk's number into its deal (package.stet).
-No rule rests on a check at run time.
+The compiler also checks that only src/game.stet can look up a walk's griefs by its number
+(package.stet). No rule rests on a check at run time.
 
 ## What's only tested
 
@@ -87,4 +88,5 @@ No rule rests on a check at run time.
 - That no corner is a safe guess, that the speaking order varies, and that five ways of taking the
   band at its word usually lose.
 
-Nothing checks that a reason is kind, or that the prose is true to New Orleans.
+Nothing checks that the speaking order is no clue to anyone's grief, that a reason is kind, or that
+the prose is true to New Orleans.
