@@ -54,11 +54,11 @@ words, is only tested.
   were, and lets you off no block that you promised. Which refusal you're given is only tested.
 - **Passing again gives the same bids and tells.** At any corner, they and the speaking order depend
   only on which walk it is and on the raises that you've made so far.
-- **Until the call, the game's answers give away no grief.** They depend only on what you can see:
-  who walks, the speaking order, the bids and tells, your moves, the quiet words and the crowd. The
-  walk's number also picks among wordings. It isn't proved that who walks and who speaks when are no
-  clue in themselves. Nor is it proved that a walk's first screen gives nothing away, or that the
-  game never works out a hint from what you've seen.
+- **Until the call, the game's answers depend only on what you can see.** That's who walks, the
+  speaking order, the bids and tells, your moves, the quiet words and the crowd. The walk's number
+  also picks among wordings. It isn't proved that who walks and who speaks when are no clue to a
+  grief. That a walk's first screen gives nothing more away, and that the game never works out a
+  hint from what you've seen, is only tested.
 - **Every lie is found.** Each musician's list for the repast has every bid that wasn't their true
   need, and nothing else. Yours has every raise that wasn't your true need. Bids that you backed out
   of count as never made.
