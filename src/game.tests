@@ -278,10 +278,78 @@ test "a quiet word and its memory stay spent when you back out of their corner" 
   var game = sample_game()
   expect play(edit game, ["pass", "ask cleo"]).contains("shoelace")
   expect play(edit game, ["back"]).ends_with("ask NAME (2 left), call, or help.")
-  expect not play(edit game, ["bids"]).contains("truly needed")
+  expect play(edit game, ["bids"]).contains("At corner 2, Cleo truly needed 1.")
   expect play(edit game, ["ask cleo"]).contains("when you quit")
   expect not play(edit game, ["pass"]).contains("ask NAME")
   expect play(edit game, ["bids"]).contains("At corner 2, Cleo truly needed 1.")
+}
+
+// One musician's part of the repast.
+fn confession_in(repast: Str, who: Musician) -> Text {
+  repast.split_text("\n\n").first_where(section => section.starts_with("{who.called} was ready"))
+    else panic("{who.called} is at the repast")
+}
+
+fn lies_in(repast: Str, who: Musician) -> List<Text> {
+  var lies = List<Text>()
+  for line in confession_in(repast, who).lines() {
+    if line.starts_with("    At corner") { lies.push(line.trim()) }
+  }
+
+  lies
+}
+
+// Plays the lines, calls the change, and gives up the guess.
+fn repast_after(take game: Game, lines: [Str]) -> Text {
+  _ = play(edit game, lines)
+  _ = game.answer("call")
+  game.answer("pass")
+}
+
+test "a lie that you caught stays in the bids and is owned up to, though you back out" {
+  var game = Game(0)
+  expect play(edit game, ["pass", "ask desmond", "back"]).contains("ask NAME (2 left)")
+  bids = play(edit game, ["bids"])
+  expect bids.starts_with("Corner 1 Cleo") and not bids.contains("Corner 2")
+  expect bids.contains("At corner 2, Desmond truly needed 2. Speaking order Corner 1:")
+
+  repast = repast_after(game, [])
+  expect lies_in(repast, :desmond) == ["At corner 2, said 1 and needed 2."]
+  expect confession_in(repast, :desmond).contains("needed 2.\n  \"I told it true the once")
+  expect lies_in(repast, :junie) == ["At corner 1, said 5 and needed 4."]
+  expect repast.contains("You called at 1.")
+}
+
+test "a lie that you caught is listed once, though you come back and hear it again" {
+  repast = repast_after(Game(0), ["pass", "ask desmond", "back", "pass"])
+  expect lies_in(repast, :desmond) == ["At corner 2, said 1 and needed 2."]
+}
+
+test "a true bid that you challenged and backed out of is no lie" {
+  repast = repast_after(Game(0), ["pass", "ask royal", "back"])
+  expect confession_in(repast, :royal).ends_with("and never told a lie.")
+}
+
+test "a lie that you caught is owned up to, though a raise has brought out the truth since" {
+  var game = Game(10, :guests)
+  _ = play(edit game, ["pass", "ask alcide", "back", "raise 4"])
+  expect bid_line(game, "Mr. Alcide").starts_with("Mr. Alcide, banjo 3 ")
+  for _ in 0..4 { _ = game.answer("pass") }
+  expect game.answer("call").contains("The whole street dances")
+  expect lies_in(game.answer("pass"), :alcide)
+    == ["At corner 1, said 0 and needed 4.", "At corner 2, said 0 and needed 3."]
+}
+
+test "a lie that you caught comes before a new one at the same corner" {
+  var game = Game(7)
+  _ = play(edit game, ["pass", "ask junie", "back", "raise 6"])
+  for _ in 0..5 { _ = game.answer("pass") }
+  expect game.answer("call").contains("The whole street dances")
+  expect lies_in(game.answer("pass"), :junie) == [
+    "At corner 2, said 6 and needed 4.",
+    "At corner 2, said 5 and needed 4.",
+    "At corner 5, said 2 and needed 1.",
+  ]
 }
 
 type Small = Int where -1 <= it <= 11
