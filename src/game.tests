@@ -1,4 +1,4 @@
-import ./band { Band, Musician }
+import ./band { Band, Musician, Seat }
 import ./deal { Griefs }
 import ./sample { AnyDeal, Step, order_of, unwrapped, walk_after, walk_of, walk_with }
 
@@ -522,6 +522,76 @@ test "however you go back and forth, asking at every turn gets three truths" (
   }
 
   expect text.count("You fall in beside") == 3
+}
+
+type Few = Int where 0 <= it <= 2
+
+// A few passes, a quiet word, a few steps back, and perhaps a raise, which can change the bid that
+// was challenged. Steps that are drawn one by one seldom line up like that.
+data Detour { passes: Few, asked: Seat, backs: Few, raises: Bool }
+
+data Challenge { corner: Int, who: Musician, said: Int, needed: Int }
+
+// What `bids` should say of truths and raises.
+fn expected_remarks(walk: Walk, challenges: [Challenge]) -> List<Text> {
+  var remarks = List<Text>()
+  for corner in 1..=last_corner {
+    for asked in challenges.filter(challenge => challenge.corner == corner) {
+      remarks.push("  At corner {corner}, {asked.who.called} truly needed {asked.needed}.")
+    }
+
+    if walk.earlier.get(corner - 1)?.raised is some(blocks) {
+      remarks.push("  At corner {corner}, you raised {blocks}.")
+    }
+  }
+
+  remarks
+}
+
+fn expected_lies(walk: Walk, challenges: [Challenge], who: Musician, grief: Int) -> List<Text> {
+  var made = challenges.filter(asked => asked.who == who).map(asked => (asked.corner, asked.said))
+  for round in walk.rounds() { made.push((round.corner, round.bid_of(who).blocks)) }
+
+  var lies = List<Text>()
+  for (corner, said) in made.sorted_by(bid => bid.0) {
+    needed = max(grief - corner, 0)
+    if said != needed {
+      lies.push_unique("At corner {corner}, said {said} and needed {needed}.")
+    }
+  }
+
+  lies
+}
+
+// The test keeps its own list of challenges, so it doesn't forget whatever the walk does.
+test "however you go back and forth, every truth stays in the bids, and each lie is told once" (
+  drawn: AnyDeal,
+  detours: List<Detour>,
+  last_passes: Few,
+) {
+  var game = Game { ..Game(0), walk: Walk(drawn.deal()) }, challenges = List<Challenge>()
+  for detour in detours {
+    for _ in 0..detour.passes { _ = game.answer("pass") }
+    (who, corner) = (drawn.griefs.band.members[detour.asked], game.walk.round.corner)
+    said = game.walk.round.bids[detour.asked].blocks
+    if game.answer("ask {who.called}").contains("You fall in beside") {
+      needed = max(drawn.griefs.musicians[detour.asked] - corner, 0)
+      challenges.push(Challenge { corner, who, said, needed })
+    }
+
+    for _ in 0..detour.backs { _ = game.answer("back") }
+    if detour.raises { _ = game.answer("raise {game.walk.round.smallest_raise()}") }
+    remarks = game.answer("bids").lines().filter(line => line.starts_with("  At corner"))
+    expect remarks.join("\n") == expected_remarks(game.walk, challenges).join("\n")
+  }
+
+  for _ in 0..max(last_passes, game.walk.round.blocks_owed()) { _ = game.answer("pass") }
+  repast = repast_after(game, [])
+  for seat, who in drawn.griefs.band.members {
+    lies = expected_lies(game.walk, challenges, who, drawn.griefs.musicians[seat])
+    expect lies_in(repast, who) == lies
+    expect confession_in(repast, who).ends_with(if lies.is_empty() { "told a lie." } else { "\"" })
+  }
 }
 
 test "however you go on from the call, you hear the reasons once" {
