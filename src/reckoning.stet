@@ -2,7 +2,7 @@
 import ./band { Corner, Musician }
 import ./deal { Griefs, Person }
 import ./prose { hanging, heading, paragraphs }
-import ./walk { Ending, Round }
+import ./walk { Ending, Round, Truth }
 
 data Lie { corner: Corner, said: Int, needed: Int }
 
@@ -44,19 +44,39 @@ fn lie_in(round: Round, person: Person, griefs: Griefs) -> Lie? {
 fn lies_of(person: Person, ending: Ending) -> List<Lie> {
   proved require ending.griefs.has(person)
 
-  // No lie is left out.
+  // No lie is left out, whether it still stands or was challenged.
   claim every round in ending.rounds {
-    if spoken(person, round) is some(said) and said != truly_needed(person, round, ending.griefs) {
+    if spoken(person, round) is some(said)
+        and said != truly_needed(person, round.corner, ending.griefs) {
       result.any(lie => lie.corner == round.corner and lie.said == said)
+    }
+  }
+
+  claim every at, truth in ending.truths {
+    if challenged(person, truth) is some(said)
+        and said != truly_needed(person, at + 1, ending.griefs) {
+      result.any(lie => lie.corner == at + 1 and lie.said == said)
     }
   }
 
   // Nobody is made to own up to the truth, or to something that they never said.
   claim every lie in result {
-    lie.said != lie.needed and any round in ending.rounds {
-      lie.corner == round.corner
-        and spoken(person, round) == lie.said
-        and lie.needed == truly_needed(person, round, ending.griefs)
+    lie.said != lie.needed
+      and lie.needed == truly_needed(person, lie.corner, ending.griefs)
+      and (challenged(person, ending.truths[lie.corner - 1]) == lie.said
+        or any round in ending.rounds {
+          lie.corner == round.corner and spoken(person, round) == lie.said
+        })
+  }
+
+  // The lies are in corner order, and none is listed twice. Of two at one corner, the challenged
+  // one comes first.
+  claim every at, later in result {
+    every lie in result[..at] {
+      lie.corner < later.corner
+        or lie.corner == later.corner
+          and lie.said != later.said
+          and challenged(person, ending.truths[lie.corner - 1]) == lie.said
     }
   }
 
@@ -69,10 +89,15 @@ spec fn spoken(person: Person, round: Round) -> Int? {
   round.bids[try round.band.members.find(who)].blocks
 }
 
-spec fn truly_needed(person: Person, round: Round, griefs: Griefs) -> Int {
+spec fn truly_needed(person: Person, corner: Int, griefs: Griefs) -> Int {
   seat = if person is :musician(who) { griefs.band.members.find(who) } else { none }
   grief = if seat is some(at) { griefs.musicians[at] } else { griefs.leader }
-  max(grief - round.corner, 0)
+  max(grief - corner, 0)
+}
+
+spec fn challenged(person: Person, told: Truth?) -> Int? {
+  truth = try told
+  if person == :musician(truth.who) { truth.said } else { none }
 }
 
 // `number` is the walk's, which picks among each musician's reasons.

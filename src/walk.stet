@@ -6,8 +6,12 @@ import ./habits
 
 pub const quiet_words = 3
 
-// What a quiet word brought out.
-pub data Truth { who: Musician, need: Need }
+// What a quiet word brought out. `said` is the bid that was challenged, since the musician may bid
+// another at that corner once the leader has gone back and raised.
+pub data Truth { who: Musician, said: Blocks, need: Need }
+
+// By corner. Going back drops a round, but what the leader was told there can't be unheard.
+pub type Truths = [Truth?; last_corner]
 
 // All that was said at one corner.
 pub data Round {
@@ -46,11 +50,14 @@ pub type Walk {
   pub readonly round: Round,
   pub readonly earlier: List<Round> = [],
   pub readonly words_left: Size = quiet_words,
-  // By corner. Going back drops a round, but what the leader was told there can't be unheard.
-  pub readonly truths: [Truth?; last_corner] = [none; last_corner],
+  pub readonly truths: Truths = [none; last_corner],
 }
   // Every truth was paid for with a quiet word, even at a corner that was backed out of.
   claim @truths.count(truth => truth is not none) + @words_left == quiet_words
+  // No move loses or alters a truth that was paid for.
+  claim every method {
+    every at, truth in old @truths { truth is none or @truths[at] == truth }
+  }
   claim @round.truth == @truths[@round.corner - 1]
   claim every round in @earlier { round.truth == @truths[round.corner - 1] }
   claim every at, told in @truths {
@@ -128,7 +135,13 @@ pub type Verdict =
   | just_right
   | too_late(Blocks)  // by how many blocks
 
-pub data Ending { verdict: Verdict, griefs: Griefs, rounds: List<Round> }
+pub type Ending {
+  pub readonly verdict: Verdict,
+  pub readonly griefs: Griefs,
+  pub readonly rounds: List<Round>,
+  pub readonly truths: Truths,
+}
+  claim every at, round in @rounds { round.corner == at + 1 }
 
 pub spec fn Walk.griefs(self) -> Griefs { @deal.griefs }
 
@@ -301,7 +314,10 @@ pub fn Walk.challenge(edit self, who: Musician) -> Need {
     is_true_need(who, result, @griefs(), @round.corner)
       and @words_left == old @words_left - 1
       and @earlier == old @earlier
-      and @round == Round { ..old @round, truth: Truth { who, need: result } }
+      and @round == Round {
+        ..old @round,
+        truth: Truth { who, said: @round.bid_of(who).blocks, need: result },
+      }
   }
 
   claim every at, truth in @truths { at + 1 == @round.corner or truth == (old @truths)[at] }
@@ -311,7 +327,7 @@ pub fn Walk.challenge(edit self, who: Musician) -> Need {
   if @words_left == 0 { fail Refusal.no_words_left }
   if @round.truth is not none { fail Refusal.word_spent_here }
   need = @deal.griefs.need(:musician(who), @round.corner)
-  @round.truth = Truth { who, need }
+  @round.truth = Truth { who, said: @round.bid_of(who).blocks, need }
   @truths[@round.corner - 1] = @round.truth
   @words_left -= 1
   need
@@ -344,7 +360,7 @@ pub fn Walk.call(self) -> Ending {
   }
 
   claim if succeeds {
-    result.griefs == @griefs() and result.rounds == @earlier + [@round]
+    result.griefs == @griefs() and result.rounds == @earlier + [@round] and result.truths == @truths
   }
 
   // Nobody who was ready, or absent, drops out.
@@ -376,5 +392,5 @@ pub fn Walk.call(self) -> Ending {
     :too_late(overshoot)
   }
 
-  Ending { verdict, griefs, rounds: @rounds() }
+  Ending { verdict, griefs, rounds: @rounds(), truths: @truths }
 }
