@@ -16,13 +16,16 @@ These hold with the regulars, and with every band that has guests.
 2. The street dances only when I call at the first corner where everyone is ready, me included.
    Any sooner, someone who wasn't ready drops out. Any later, the crowd has gone.
 3. Each musician's habit is the same on every walk, and a tell never misleads me.
-4. A quiet word always gets me the truth and a memory, and I never get more than three.
+4. A quiet word always gets me the truth and a memory, and I never get more than three. A truth that
+   I paid for stays in `bids` for the whole walk.
 5. Nobody tells me my own grief until the walk is over.
-6. Every lie is owned up to at the end, with its kind or proud reason. Bids at a corner that I
-   backed out of count as never made.
+6. Every lie is owned up to at the end, with its kind or proud reason. A bid that I challenged counts
+   as made, even if I back out of its corner. Any other that I backed out of counts as never made.
 7. A slip of the keyboard, or a move that isn't allowed, costs me nothing.
 8. If I go back and pass again, I see the same bids and tells as the first time.
 9. Going back never undoes a raise.
+10. Nobody owns up to a bid that was true or that they never said, and no line of a musician's list
+    appears twice.
 
 ## Other rules
 
@@ -34,8 +37,10 @@ These hold with the regulars, and with every band that has guests.
   a corner that you came to by a raise, and at the first corner. If two apply, the first is given.
 - `back` has no short form, isn't offered in "Your move", and is only understood before the call.
 - A quiet word doesn't end your turn, and there's one to a corner, however often you come to it.
-- A quiet word and its memory stay spent when you back out of their corner. `bids` leaves out that
-  whole corner, and shows its truth again once you return, by a pass or a raise.
+- A quiet word and its memory stay spent when you back out of their corner. `bids` still lists its
+  truth, in corner order, but has no column or speaking order for that corner until you return.
+- The repast lists each musician's lies in corner order. If a raise has changed a lie that you
+  challenged into another, the challenged one comes first.
 - Nobody overhears a quiet word, so it changes no later bid.
 - If several people aren't ready, the one who needs longest drops out, and in a tie it isn't you.
 - The crowd is seen leaving only after the right corner has gone by.

@@ -58,7 +58,7 @@ pub fn Game.answer(edit self, line: Str) -> Text {
   claim if old @stage is not :over { identical(self, old self) == not is_move }
 
   reply = match command.parse(line) {
-    some(:bids) => tally.table_of(@walk.round.band, @walk.rounds())
+    some(:bids) => tally.table_of(@walk.round.band, @walk.rounds(), @walk.truths)
     some(:habits) => guide.habits(@walk.round.band)
     some(:help) => guide.help
     some(:quit) => @leave()
@@ -189,5 +189,5 @@ pub fn hides_the_griefs(take one: Game, take other: Game, line: Str) -> Bool fai
 }
 
 fn look_alike(one: Walk, other: Walk) -> Bool {
-  one.view() == other.view() and one.earlier == other.earlier
+  one.view() == other.view() and one.earlier == other.earlier and one.truths == other.truths
 }

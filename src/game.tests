@@ -467,7 +467,9 @@ test "walk after walk, each answer is about the walk that's being played, and sa
 
       expect game.answer(line_for(step)) == "\n" + expected
       expect game.answer("bids")
-        == "\n" + tally.table_of(walk.round.band, walk.rounds()) + street.prompt(walk.view())
+        == "\n"
+          + tally.table_of(walk.round.band, walk.rounds(), walk.truths)
+          + street.prompt(walk.view())
     }
 
     while walk.round.blocks_owed() > 0 {

@@ -1,8 +1,8 @@
 // The repast after the walk, where every lie is owned up to, with its reason.
-import ./band { Corner, Musician }
+import ./band { Corner, Musician, last_corner }
 import ./deal { Griefs, Person }
 import ./prose { hanging, heading, paragraphs }
-import ./walk { Ending, Round, Truth }
+import ./walk { Ending, Round, Truth, Truths }
 
 data Lie { corner: Corner, said: Int, needed: Int }
 
@@ -33,12 +33,25 @@ fn said_by(person: Person, round: Round) -> Int? {
   }
 }
 
-fn lie_in(round: Round, person: Person, griefs: Griefs) -> Lie? {
-  proved require griefs.has(person)
+// A bid that was challenged counts as made, even if the leader has backed out of its corner since.
+fn lies_at(corner: Corner, person: Person, ending: Ending) -> List<Lie> {
+  proved require ending.griefs.has(person)
 
-  said = try said_by(person, round)
-  needed = griefs.need(person, round.corner)
-  if said == needed { none } else { Lie { corner: round.corner, said, needed } }
+  needed = ending.griefs.need(person, corner)
+  var lies = List<Lie>()
+  if ending.truths[corner - 1] is some(truth)
+      and person == :musician(truth.who)
+      and truth.said != needed {
+    lies.push(Lie { corner, said: truth.said, needed })
+  }
+
+  if ending.rounds.get(corner - 1) is some(round)
+      and said_by(person, round) is some(said)
+      and said != needed {
+    lies.push_unique(Lie { corner, said, needed })
+  }
+
+  lies
 }
 
 fn lies_of(person: Person, ending: Ending) -> List<Lie> {
@@ -46,17 +59,11 @@ fn lies_of(person: Person, ending: Ending) -> List<Lie> {
 
   // No lie is left out, whether it still stands or was challenged.
   claim every round in ending.rounds {
-    if spoken(person, round) is some(said)
-        and said != truly_needed(person, round.corner, ending.griefs) {
-      result.any(lie => lie.corner == round.corner and lie.said == said)
-    }
+    is_owned_up(spoken(person, round), round.corner, person, ending.griefs, result)
   }
 
   claim every at, truth in ending.truths {
-    if challenged(person, truth) is some(said)
-        and said != truly_needed(person, at + 1, ending.griefs) {
-      result.any(lie => lie.corner == at + 1 and lie.said == said)
-    }
+    is_owned_up(challenged(person, truth), at + 1, person, ending.griefs, result)
   }
 
   // Nobody is made to own up to the truth, or to something that they never said.
@@ -69,18 +76,41 @@ fn lies_of(person: Person, ending: Ending) -> List<Lie> {
         })
   }
 
-  // The lies are in corner order, and none is listed twice. Of two at one corner, the challenged
-  // one comes first.
-  claim every at, later in result {
-    every lie in result[..at] {
+  // No lie is listed twice, or out of order.
+  claim are_in_order(result, person, ending.truths)
+
+  var lies = List<Lie>()
+  for at in 0..last_corner {
+    invariant are_in_order(lies, person, ending.truths)
+    invariant every lie in lies { lie.corner <= at }
+    invariant every round in ending.rounds {
+      round.corner > at
+        or is_owned_up(spoken(person, round), round.corner, person, ending.griefs, lies)
+    }
+
+    lies += lies_at(at + 1, person, ending)
+  }
+
+  lies
+}
+
+// Two lies at one corner have to differ, and the challenged one comes first.
+spec fn are_in_order(lies: [Lie], person: Person, truths: Truths) -> Bool {
+  every at, later in lies {
+    every lie in lies[..at] {
       lie.corner < later.corner
         or lie.corner == later.corner
           and lie.said != later.said
-          and challenged(person, ending.truths[lie.corner - 1]) == lie.said
+          and challenged(person, truths[lie.corner - 1]) == lie.said
     }
   }
+}
 
-  ending.rounds.filter_map(round => lie_in(round, person, ending.griefs))
+// Whether a bid is in the list, if it was made and wasn't true.
+spec fn is_owned_up(bid: Int?, corner: Int, person: Person, griefs: Griefs, lies: [Lie]) -> Bool {
+  if bid is some(said) and said != truly_needed(person, corner, griefs) {
+    lies.any(lie => lie.corner == corner and lie.said == said)
+  }
 }
 
 // These two repeat `said_by` and `Griefs.need`, so that a slip there can't change the claims too.

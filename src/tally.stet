@@ -1,8 +1,8 @@
 // A table of all that the player has seen and heard, so that reading the band isn't a memory test.
 import ./band { Band }
-import ./walk { Round }
+import ./walk { Round, Truths }
 
-pub fn table_of(band: Band, rounds: [Round]) -> Text {
+pub fn table_of(band: Band, rounds: [Round], truths: Truths) -> Text {
   var text = row("Corner", rounds.map(round => "{round.corner} "))
   if rounds.any(round => round.promised is not none) {
     text += row("You", rounds.map(round => if round.promised is some(blocks) {
@@ -22,12 +22,14 @@ pub fn table_of(band: Band, rounds: [Round]) -> Text {
   opener = if band.has(:cleo) { "Cleo at your shoulder" } else { "Tasha taking your arm" }
   text += "\n  * {opener}, Royal polishing, or Junie at his handkerchief.\n"
   if band.has(:alcide) { text += "  * Mr. Alcide strumming.\n" }
-  for round in rounds {
-    if round.truth is some(truth) {
-      text += "  At corner {round.corner}, {truth.who.called} truly needed {truth.need}.\n"
+  for at, told in truths {
+    if told is some(truth) {
+      text += "  At corner {at + 1}, {truth.who.called} truly needed {truth.need}.\n"
     }
 
-    if round.raised is some(blocks) { text += "  At corner {round.corner}, you raised {blocks}.\n" }
+    if rounds.get(at)?.raised is some(blocks) {
+      text += "  At corner {at + 1}, you raised {blocks}.\n"
+    }
   }
 
   text += "\n  Speaking order\n"

@@ -4,7 +4,7 @@ test "the table has each bid, tell, truth, raise and speaking order so far" {
   var walk = walk_with()
   _ = walk.challenge(:cleo)
   walk.raise(5)
-  expect table_of(:regulars, walk.rounds()).lines() == [
+  expect table_of(:regulars, walk.rounds(), walk.truths).lines() == [
     "  Corner       1    2",
     "  You               4",
     "  Cleo         6*   1",
@@ -30,7 +30,8 @@ test "after any walk, the table has just what was seen and heard" (
 ) {
   deal = drawn.deal()
   band = deal.griefs.band
-  rounds = walk_after(deal, steps).rounds()
+  walk = walk_after(deal, steps)
+  rounds = walk.rounds()
   var expected = "Corner"
   for walked in 0..rounds.size { expected += " {walked + 1}" }
   promises = rounds.filter_map(round => round.promised)
@@ -52,13 +53,15 @@ test "after any walk, the table has just what was seen and heard" (
 
   expected += " Royal polishing, or Junie at his handkerchief."
   if band.has(:alcide) { expected += " * Mr. Alcide strumming." }
-  for walked, round in rounds {
-    if round.truth?.who is some(who) {
+  for walked, truth in walk.truths {
+    if truth?.who is some(who) {
       need = max(deal.griefs.musicians[band.seat_of(who)] - walked - 1, 0)
       expected += " At corner {walked + 1}, {who.called} truly needed {need}."
     }
 
-    if round.raised is some(blocks) { expected += " At corner {walked + 1}, you raised {blocks}." }
+    if rounds.get(walked)?.raised is some(blocks) {
+      expected += " At corner {walked + 1}, you raised {blocks}."
+    }
   }
 
   expected += " Speaking order"
@@ -66,5 +69,5 @@ test "after any walk, the table has just what was seen and heard" (
     expected += " Corner {walked + 1}: {order.map(seat => band.members[seat].called).join(", ")}"
   }
 
-  expect unwrapped(table_of(band, rounds)) == expected
+  expect unwrapped(table_of(band, rounds, walk.truths)) == expected
 }
