@@ -352,6 +352,14 @@ test "a lie that you caught comes before a new one at the same corner" {
   ]
 }
 
+test "Royal doesn't say that he took two off a need of one" {
+  repast = repast_after(Game(9), ["pass"])
+  expect lies_in(repast, :royal) == ["At corner 2, said 0 and needed 1."]
+  expect unwrapped(confession_in(repast, :royal)).contains(unwrapped("""
+    "I wasn't going to be the one asking for the most, so I took two off, or as near as I could.
+    """))
+}
+
 type Small = Int where -1 <= it <= 11
 
 type Typed =
