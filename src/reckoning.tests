@@ -72,6 +72,33 @@ test "each musician's lies come with a reason of their own" {
   }
 }
 
+// Whether doing what the reason says would give this bid.
+fn does_explain(reason: Str, who: Musician, lie: Lie, griefs: Griefs) -> Bool {
+  (grief, yours) = (griefs.of(:musician(who)), max(griefs.leader - lie.corner, 0))
+  match who {
+    :cleo => lie.said == lie.needed + yours
+    :royal if reason.contains("or as near as I could") => lie.said == max(lie.needed - 2, 0)
+    :royal => lie.said == lie.needed - 2
+    :odile => lie.said == yours + 1
+    :desmond => lie.said == max(grief - 1 - 2 * (lie.corner - 1), 0)  // A countdown ends at none.
+    :tasha => lie.said == (grief - griefs.leader).abs()
+    :alcide => lie.said == 0
+    :junie | :yvette => true  // They go by a neighbor's number, which their list doesn't show.
+  }
+}
+
+test "no reason contradicts a lie that's listed above it" (drawn: AnyDeal, steps: List<Step>) {
+  var walk = walk_after(drawn.deal(), steps)
+  pass_until(edit walk, last_corner)
+  for who in drawn.griefs.band.members {
+    for lie in lies_of(:musician(who), walk.call()) {
+      for reason in reasons_of(who).split_text("\n\n") {
+        expect does_explain(unwrapped(reason), who, lie, drawn.griefs)
+      }
+    }
+  }
+}
+
 test "after any walk, your raises are owned up to, and the right corner is told" (
   drawn: AnyDeal,
   steps: List<Step>,
