@@ -47,8 +47,8 @@ These hold with the regulars, and with every band that has guests.
 - After the call, you're asked at which corner you were ready. Your answer doesn't change the
   ending.
 - A raise that isn't your true need counts as one lie, however long it stands, and gets its reason.
-- A musician's reason describes their habit, and not each bid. Royal says that he took two off even
-  if he only needed one.
+- A musician's reason describes their habit, and not each bid. Royal always says that he "took two
+  off, or as near as I could".
 - Quitting after the call still tells the reasons. Quitting before it doesn't, and nor does Ctrl-C.
 - The next walk has the next number. `yes` keeps its kind, and `guests` or `regulars` chooses one.
   Nothing is saved between runs.

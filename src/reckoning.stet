@@ -195,14 +195,15 @@ fn reasons_of(who: Musician) -> Str {
       themselves.' So when the bids ran short, I counted you in with me."
       """
     :royal => """
-      "I wasn't going to be the one asking for the most, so I took two off. The bottom of the band
-      holds up the rest. He told me that when I was ten, and I never have set it down."
+      "I wasn't going to be the one asking for the most, so I took two off, or as near as I could.
+      The bottom of the band holds up the rest. He told me that when I was ten, and I never have set
+      it down."
 
-      "If somebody had already asked for as much, fine. If not, I took two off. My daughter was on
-      that sidewalk, and she's never seen me need anything."
+      "If somebody had already asked for as much, fine. If not, I took two off, or as near as I
+      could. My daughter was on that sidewalk, and she's never seen me need anything."
 
-      "He called me his rock. In front of people. So I took two off, sooner than be the neediest man
-      on the street. That horn has never been so clean."
+      "He called me his rock. In front of people. So I took two off, or as near as I could, sooner
+      than be the neediest man on the street. That horn has never been so clean."
       """
     :junie => """
       "He always said a drummer's job is to listen to whoever's playing and back them up. So

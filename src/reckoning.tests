@@ -47,7 +47,11 @@ test "the leader's raises are owned up to as well" {
 // Words from each of a musician's three reasons, which fit that musician's habit and nobody else's.
 table habit_words(who: Musician) -> [Text; 3] {
   :cleo    => ["your blocks on top of mine", "added yours to mine", "counted you in with me"]
-  :royal   => ["the most, so I took two off", "If not, I took two off", "So I took two off, sooner"]
+  :royal   => [
+    "the most, so I took two off, or as near as I could. The",
+    "If not, I took two off, or as near as I could. My",
+    "So I took two off, or as near as I could, sooner",
+  ]
   :junie   => ["whatever the last person said", "if I said it too", "said what the last person said"]
   :odile   => ["asked for one more. They", "one more for lagniappe", "took your number and added his"]
   :desmond => ["counted two for every block", "taking off two a block", "counted down double"]
