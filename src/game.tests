@@ -78,6 +78,15 @@ test "after the call, the player is asked for their own grief, and then hears th
   expect answer.contains(reaction) and answer.contains("You were ready at corner 5")
 }
 
+test "one p too many doesn't give up the guess" {
+  var game = Game(7)
+  for _ in 0..6 { _ = game.answer("p") }
+  expect game.answer("call").contains("The whole street dances")
+  expect play(edit game, [each("p", "P", " p ")])
+    == "Nobody quite caught that. Name the corner, from 1 to 10, or pass."
+  expect play(edit game, ["3"]).contains("That's the one")
+}
+
 test "someone who quits just after the call still hears the reasons" {
   var game = sample_game()
   expect play(edit game, ["call", "quit"]).contains("Royal was ready at corner 6")
