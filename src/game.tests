@@ -613,6 +613,28 @@ test "however you go back and forth, every truth stays in the bids, and each lie
   }
 }
 
+test "after any walk, no stray key or street move costs you the guess, except pass in full" (
+  drawn: AnyDeal,
+  steps: List<Step>,
+  number: u32,
+) {
+  var game = Game { ..Game(number), walk: walk_after(drawn.deal(), steps) }
+  while game.walk.round.blocks_owed() > 0 { _ = game.answer("pass") }
+  _ = game.answer("call")
+
+  var lines = steps.filter(step => step is not :pass).map(step => line_for(step)) + ["call"]
+  for key in 0..128 {
+    if u8(key) is not '1'..='9' { lines.push("{Char(u8(key))}") }  // Those name a corner.
+  }
+
+  costly = lines.filter(line => {
+    var after = copy game
+    after.answer(line).contains("ready at corner") or after != game
+  })
+
+  expect costly == []
+}
+
 test "however you go on from the call, you hear the reasons once" {
   lines: List<Str> = each(["5", "quit"], ["pass", "no"], ["quit"], ["bids", "no", "5"], [])
   var game = sample_game(), text = game.answer("call")
