@@ -57,7 +57,8 @@ These hold with the regulars, and with every band that has guests.
 - Within a run, a musician tells all four of their memories before repeating one, across both kinds
   of walk.
 - `bids` shows each corner's speaking order, and each raise as it was made.
-- A lone `p` is a pass.
+- A lone `p` is a pass on the street. At Miss Odile's question it isn't understood, and it takes
+  `pass` in full to give up the guess.
 - A guest walk has Royal, Junie and Tasha, with any two of Miss Odile, Desmond, Yvette and
   Mr. Alcide. The six bands come up about equally, and are no clue to the right corner.
 - Tasha bids the gap between the corner where she's ready and the one where you are ready, even once

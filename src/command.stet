@@ -5,6 +5,7 @@ import ./prose
 
 pub type Command =
   | pass
+  | short_pass  // a lone p, which is only a pass on the street
   | back
   | raise(Int?)   // none if no number was given
   | ask(Person?)  // none if no known name was given
@@ -23,7 +24,8 @@ pub fn parse(line: Str) -> Command? {
   lowered = line.lower_ascii()
   words = lowered.words().list()
   match words {
-    ["pass" | "p"] => :pass
+    ["pass"] => :pass
+    ["p"] => :short_pass
     ["back"] => :back
     ["raise", "to", number] | ["raise", number] => :raise(parse_number(number))
     ["raise", ..] => :raise(none)
@@ -56,6 +58,7 @@ fn parse_person(word: Str) -> Person? {
 }
 
 expect parse("  PASS ") == :pass
+expect parse("P") == :short_pass
 expect parse("Back") == :back
 expect parse("b") is none
 expect parse("raise 4") == :raise(4)

@@ -25,7 +25,9 @@ test "a number means the same in words as in digits" {
 
 // Whether the game might act on a line, in a way that changes the walk.
 fn is_move(line: Str) -> Bool {
-  parse(line) is some(:pass | :back | :raise(some(_)) | :ask(some(:musician(_))) | :call | :quit)
+  parse(line) is some(
+    :pass | :short_pass | :back | :raise(some(_)) | :ask(some(:musician(_))) | :call | :quit
+  )
 }
 
 fn each_move() -> Text {

@@ -36,7 +36,7 @@ spec fn Game.allows(self, command: Command) -> Bool {
   promised = round.promised else 0
   match (@stage, command) {
     (_, :quit) => true
-    (:walking, :pass) => round.corner < last_corner
+    (:walking, :pass | :short_pass) => round.corner < last_corner
     (:walking, :back) => @walk.may_go_back()
     (:walking, :raise(some(blocks))) => blocks > round.bids[round.order[4]].blocks
       and blocks > promised
@@ -101,7 +101,7 @@ fn Game.move(edit self, command: Command) -> Text {
   claim if command is not :ask(_) or fails { @memories == old @memories }
 
   match command {
-    :pass => {
+    :pass | :short_pass => {
       @walk.pass()
       @corner()
     }
@@ -175,7 +175,7 @@ pub fn hides_the_griefs(take one: Game, take other: Game, line: Str) -> Bool fai
 
   // The prover needs the moves one at a time.
   spec typed = command.parse(line)
-  prove if typed is some(:pass) { answers.0 == answers.1 }
+  prove if typed is some(:pass | :short_pass) { answers.0 == answers.1 }
   prove if typed is some(:back) { answers.0 == answers.1 }
   prove if typed is some(:raise(_)) { answers.0 == answers.1 }
   prove if typed is some(:ask(_)) { answers.0 == answers.1 }
