@@ -40,6 +40,14 @@ test "a lone p is a pass, and the help says so" {
   expect play(edit short, ["help"]).contains("A lone 'p' is a pass")
 }
 
+test "the help's entry for ask ends by warning that it matters whom you ask" {
+  var game = Game(4, each(Kind.all))
+  expect play(edit game, ["help"]).contains(unwrapped("""
+    It's still your move afterward. Choose with care: asking the wrong people can leave you guessing.
+    call Change from dirge
+    """))
+}
+
 test "a slip or a refused move changes nothing" {
   var game = sample_game()
   _ = play(edit game, ["raise 5", "ask junie"])
