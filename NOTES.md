@@ -41,6 +41,7 @@ These hold with the regulars, and with every band that has guests.
   truth, in corner order, but has no column or speaking order for that corner until you return.
 - The repast lists each musician's lies in corner order. If a raise has changed a lie that you
   challenged into another, the challenged one comes first.
+- `help` warns that asking the wrong people can leave you guessing.
 - Nobody overhears a quiet word, so it changes no later bid.
 - If several people aren't ready, the one who needs longest drops out, and in a tie it isn't you.
 - The crowd is seen leaving only after the right corner has gone by.

@@ -102,7 +102,8 @@ pub const help = """
               reason to fib.
     ask NAME  Challenge a bid with a quiet word, and hear the truth and a memory
               of Prof. You have three for the walk, and time for one at a
-              corner. It's still your move afterward.
+              corner. It's still your move afterward. Choose with care: asking
+              the wrong people can leave you guessing.
     call      Change from dirge to dance, here. Too soon, and someone drops out.
               Too late, and the crowd has gone home.
     bids      Look back over all the bids so far.
