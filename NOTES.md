@@ -2,10 +2,7 @@
 
 ## Open questions about the spec
 
-- **Does `back` return a quiet word that was spent at the corner you back out of?** The ticket wants
-  "everything as it stood when you left it", but then `pass`, `ask` and `back` would get any number
-  of truths, against rule 4. So the word stays spent, and the count in "Your move" is the one thing
-  that can differ from when you left.
+None.
 
 ## Rules that must always hold
 
@@ -21,7 +18,8 @@ These hold with the regulars, and with every band that has guests.
 5. Nobody tells me my own grief until the walk is over.
 6. Every lie is owned up to at the end, with its kind or proud reason. A bid that I challenged counts
    as made, even if I back out of its corner. Any other that I backed out of counts as never made.
-7. A slip of the keyboard, or a move that isn't allowed, costs me nothing.
+7. A move that isn't allowed costs me nothing. Nor does a slip of the keyboard, unless it makes
+   another allowed move: `raise 7` for `raise 6` stands.
 8. If I go back and pass again, I see the same bids and tells as the first time.
 9. Going back never undoes a raise.
 10. Nobody owns up to a bid that was true or that they never said, and no line of a musician's list
@@ -43,7 +41,8 @@ These hold with the regulars, and with every band that has guests.
   challenged into another, the challenged one comes first.
 - `help` warns that asking the wrong people can leave you guessing.
 - Nobody overhears a quiet word, so it changes no later bid.
-- If several people aren't ready, the one who needs longest drops out, and in a tie it isn't you.
+- On every numbered walk, exactly one person is ready last. The game doesn't say so.
+- If several people aren't ready, the one who needs longest drops out.
 - The crowd is seen leaving only after the right corner has gone by.
 - After the call, you're asked at which corner you were ready. Your answer doesn't change the
   ending.

@@ -84,6 +84,10 @@ pub fn Deal.numbered(number: u32, kind: Kind = :regulars) -> Deal {
   claim terminates
   claim result.griefs.band.kind() == kind
 
+  // Exactly one person is ready last.
+  claim result.griefs.musicians.count(grief => grief == result.griefs.right_corner())
+    == if result.griefs.leader == result.griefs.right_corner() { 0 } else { 1 }
+
   // Each kind has its own stream, so that one walk doesn't give away the other of its number.
   var rng = random.stream(number, Int(kind))
   band: Band = if kind is :regulars { :regulars } else { draw_guests(edit rng) }
