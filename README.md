@@ -17,12 +17,12 @@ friend Mr. Alcide. Whom it's best to ask, and whether to raise, depends on who h
 
 | Type | To |
 |-|-|
-| `pass`, `p` | Walk one more slow block. |
+| `pass`, `p` | Walk one more slow block. After the call, only `pass` in full gives up the guess at your own grief. |
 | `back` | Take back your last pass, unless people have begun to go home. It never undoes a raise, or returns a quiet word. |
 | `raise 4` | Top the last bid, and promise that many blocks. A long enough raise lets people stop fibbing. |
 | `ask royal` | Challenge a bid with one of your three quiet words, for the truth and a memory. |
 | `call` | Change from dirge to dance. |
-| `bids` | Look back over the bids, your raises and the speaking order. |
+| `bids` | Look back over the bids, your raises, the speaking order and every truth that you've been told. |
 | `habits` | Recall exactly how each of today's five fibs, if you'd rather not work it out. |
 | `yes`, `guests`, `regulars` | After a walk, start the next one, of the same kind or the kind that you name. |
 | `help`, `quit` | |
@@ -49,6 +49,8 @@ words, is only tested.
   exactly what src/habits.stet says, so a tell never misleads. The guests also keep to its rules on
   who speaks when. That the `habits` page says the same is only tested.
 - **A quiet word gets the true need,** and a walk has no more than three. Going back returns none.
+  The walk keeps each truth, with the bid that was challenged, whatever moves you make afterward.
+  That `bids` prints them all is only tested.
 - **Going back undoes one pass, and never a raise.** It's allowed exactly when you came by a pass
   and the crowd isn't leaving. It drops the corner that you're at, keeps the earlier ones as they
   were, and lets you off no block that you promised. Which refusal you're given is only tested.
@@ -60,8 +62,10 @@ words, is only tested.
   grief. That a walk's first screen gives nothing more away, and that the game never works out a
   hint from what you've seen, is only tested.
 - **Every lie is found.** Each musician's list for the repast has every bid that wasn't their true
-  need, and nothing else. Yours has every raise that wasn't your true need. Bids that you backed out
-  of count as never made.
+  need, and nothing else. Yours has every raise that wasn't your true need. A bid that you backed
+  out of counts only if you challenged it. Each list is in corner order, with a challenged lie first
+  at its corner, and has no line twice.
+- **Exactly one person is ready last,** on every numbered walk.
 - **A slip costs nothing, unless it makes another allowed move,** as `raise 7` for `raise 6` can.
   A line that isn't an allowed move, such as asking for someone who's absent, leaves the whole game
   as it was. An allowed move is never ignored. No raise runs past the end of the street.
@@ -82,7 +86,10 @@ The compiler also checks that only src/game.stet can look up a walk's griefs by 
   memories aren't repeated across the two kinds of walk.
 - That the six guest bands come up about equally and are no clue to the right corner, that `yes`,
   `guests` and `regulars` start the right walk, and that the first 1,000 numbers keep their deals.
-- Understanding what you type, including every one-letter slip in eight typical moves.
+- That a musician's reason fits the numbers listed above it, apart from Junie's and Yvette's, which
+  go by a neighbor's. The test has its own reading of each reason.
+- Understanding what you type, including every one-letter slip in eight typical moves, and every
+  lone ASCII key at Miss Odile's question.
 - That the reasons are told once when you guess, pass, quit or end the input after the call, and not
   at all if you leave before it.
 - That no corner is a safe guess, that the speaking order varies, and that five ways of taking the
