@@ -2,7 +2,9 @@
 
 ## Open questions about the spec
 
-None.
+- **Should Desmond's reasons say "or as near as I could" too?** On `--walk 0` he bids 3, 1 and 0,
+  and says that he "counted two for every block", though his last step was one. Only Royal's words
+  were to change, so Desmond's stand, as a countdown that ends at none.
 
 ## Rules that must always hold
 
