@@ -1,6 +1,7 @@
 import ./band { Band, Musician, Seat }
 import ./deal { Griefs }
-import ./sample { AnyDeal, Step, order_of, unwrapped, walk_after, walk_of, walk_with }
+import ./repast { confession_in, lies_in }
+import ./sample { AnyDeal, Step, order_of, owed_passes, unwrapped, walk_after, walk_of, walk_with }
 
 fn sample_game() -> Game { Game { ..Game(0), walk: walk_with() } }
 
@@ -9,6 +10,10 @@ fn play(edit game: Game, lines: [Str]) -> Text {
   var answer = ""
   for line in lines { answer = game.answer(line) }
   unwrapped(answer)
+}
+
+fn walk_what_is_owed(edit game: Game) {
+  for step in owed_passes(game.walk) { _ = game.answer(step.line()) }
 }
 
 test "a quiet word earns the truth and a memory, and a refused one earns neither" {
@@ -301,21 +306,6 @@ test "a quiet word and its memory stay spent when you back out of their corner" 
   expect play(edit game, ["bids"]).contains("At corner 2, Cleo truly needed 1.")
 }
 
-// One musician's part of the repast.
-fn confession_in(repast: Str, who: Musician) -> Text {
-  repast.split_text("\n\n").first_where(section => section.starts_with("{who.called} was ready"))
-    else panic("{who.called} is at the repast")
-}
-
-fn lies_in(repast: Str, who: Musician) -> List<Text> {
-  var lies = List<Text>()
-  for line in confession_in(repast, who).lines() {
-    if line.starts_with("    At corner") { lies.push(line.trim()) }
-  }
-
-  lies
-}
-
 // Plays the lines, calls the change, and gives up the guess.
 fn repast_after(take game: Game, lines: [Str]) -> Text {
   _ = play(edit game, lines)
@@ -331,20 +321,21 @@ test "a lie that you caught stays in the bids and is owned up to, though you bac
   expect bids.contains("At corner 2, Desmond truly needed 2. Speaking order Corner 1:")
 
   repast = repast_after(game, [])
-  expect lies_in(repast, :desmond) == ["At corner 2, said 1 and needed 2."]
-  expect confession_in(repast, :desmond).contains("needed 2.\n  \"I told it true the once")
-  expect lies_in(repast, :junie) == ["At corner 1, said 5 and needed 4."]
+  expect lies_in(repast, :musician(:desmond)) == ["At corner 2, said 1 and needed 2."]
+  expect confession_in(repast, :musician(:desmond))
+    .contains("needed 2.\n  \"I told it true the once")
+  expect lies_in(repast, :musician(:junie)) == ["At corner 1, said 5 and needed 4."]
   expect repast.contains("You called at 1.")
 }
 
 test "a lie that you caught is listed once, though you come back and hear it again" {
   repast = repast_after(Game(0), ["pass", "ask desmond", "back", "pass"])
-  expect lies_in(repast, :desmond) == ["At corner 2, said 1 and needed 2."]
+  expect lies_in(repast, :musician(:desmond)) == ["At corner 2, said 1 and needed 2."]
 }
 
 test "a true bid that you challenged and backed out of is no lie" {
   repast = repast_after(Game(0), ["pass", "ask royal", "back"])
-  expect confession_in(repast, :royal).ends_with("and never told a lie.")
+  expect confession_in(repast, :musician(:royal)).ends_with("and never told a lie.")
 }
 
 test "a lie that you caught is owned up to, though a raise has brought out the truth since" {
@@ -353,7 +344,7 @@ test "a lie that you caught is owned up to, though a raise has brought out the t
   expect bid_line(game, "Mr. Alcide").starts_with("Mr. Alcide, banjo 3 ")
   for _ in 0..4 { _ = game.answer("pass") }
   expect game.answer("call").contains("The whole street dances")
-  expect lies_in(game.answer("pass"), :alcide)
+  expect lies_in(game.answer("pass"), :musician(:alcide))
     == ["At corner 1, said 0 and needed 4.", "At corner 2, said 0 and needed 3."]
 }
 
@@ -362,7 +353,7 @@ test "a lie that you caught comes before a new one at the same corner" {
   _ = play(edit game, ["pass", "ask junie", "back", "raise 6"])
   for _ in 0..5 { _ = game.answer("pass") }
   expect game.answer("call").contains("The whole street dances")
-  expect lies_in(game.answer("pass"), :junie) == [
+  expect lies_in(game.answer("pass"), :musician(:junie)) == [
     "At corner 2, said 6 and needed 4.",
     "At corner 2, said 5 and needed 4.",
     "At corner 5, said 2 and needed 1.",
@@ -371,19 +362,17 @@ test "a lie that you caught comes before a new one at the same corner" {
 
 test "Royal doesn't say that he took two off a need of one" {
   repast = repast_after(Game(9), ["pass"])
-  expect lies_in(repast, :royal) == ["At corner 2, said 0 and needed 1."]
-  expect unwrapped(confession_in(repast, :royal)).contains(unwrapped("""
+  expect lies_in(repast, :musician(:royal)) == ["At corner 2, said 0 and needed 1."]
+  expect unwrapped(confession_in(repast, :musician(:royal))).contains(unwrapped("""
     "I wasn't going to be the one asking for the most, so I took two off, or as near as I could.
     """))
 }
 
 type Small = Int where -1 <= it <= 11
 
+// What may be typed besides a Step, including a raise that's out of a Step's range.
 type Typed =
-  | pass
-  | back
   | raise(Small)
-  | ask(Musician)
   | call
   | number(Small)
   | yes
@@ -394,10 +383,7 @@ type Typed =
 
 fn Typed.line(self) -> Text {
   match self {
-    :pass => "pass"
-    :back => "back"
     :raise(blocks) => "raise {blocks}"
-    :ask(who) => "ask {who.called}"
     :call => "call"
     :number(corner) => "{corner}"
     :yes => "yes"
@@ -415,12 +401,13 @@ fn is_tidy(text: Str) -> Bool {
 test "whatever is typed, the answer is whole lines that fit the screen" (
   number: u32,
   kind: Kind,
-  typed: List<Typed>,
+  typed: List<(List<Step>, Typed)>,
 ) {
   var game = Game(number, kind)
   expect is_tidy(game.opening())
-  for entry in typed {
+  for (steps, entry) in typed {
     if game.is_over() { return }
+    for step in steps { expect is_tidy(game.answer(step.line())) }
     expect is_tidy(game.answer(entry.line()))
   }
 }
@@ -464,15 +451,6 @@ fn expected_answer(edit walk: Walk, edit memories: Memories, number: u32, step: 
   }
 }
 
-fn line_for(step: Step) -> Text {
-  match step {
-    :pass => "pass"
-    :back => "back"
-    :raise(blocks) => "raise {blocks}"
-    :ask(who) => "ask {who.called}"
-  }
-}
-
 // Each answer is compared whole, so nothing can be left out of one, or slipped in.
 test "walk after walk, each answer is about the walk that's being played, and says no more" (
   first: u32,
@@ -485,21 +463,16 @@ test "walk after walk, each answer is about the walk that's being played, and sa
   expect game.opening()
     == guide.title(number, kind) + guide.introduction(walk.round.band) + screen_of(walk, number)
   for (steps, chosen) in walks {
-    for step in steps {
+    for step in steps + owed_passes(walk_after(Deal.numbered(number, kind), steps)) {
       expected = expected_answer(edit walk, edit memories, number, step) catch Refusal(refusal) {
         street.refused(refusal, walk.round) + street.prompt(walk.view())
       }
 
-      expect game.answer(line_for(step)) == "\n" + expected
+      expect game.answer(step.line()) == "\n" + expected
       expect game.answer("bids")
         == "\n"
           + tally.table_of(walk.round.band, walk.rounds(), walk.truths)
           + street.prompt(walk.view())
-    }
-
-    while walk.round.blocks_owed() > 0 {
-      walk.pass()
-      expect game.answer("pass") == "\n" + screen_of(walk, number)
     }
 
     ending = walk.call()
@@ -544,9 +517,7 @@ test "however you go back and forth, asking at every turn gets three truths" (
   steps: List<Step>,
 ) {
   var game = Game(number, kind), text = game.answer("ask royal")
-  for step in steps + [:pass, :pass] {
-    text += game.answer(line_for(step)) + game.answer("ask royal")
-  }
+  for step in steps + [:pass, :pass] { text += game.answer(step.line()) + game.answer("ask royal") }
 
   expect text.count("You fall in beside") == 3
 }
@@ -612,12 +583,14 @@ test "however you go back and forth, every truth stays in the bids, and each lie
     expect remarks.join("\n") == expected_remarks(game.walk, challenges).join("\n")
   }
 
-  for _ in 0..max(last_passes, game.walk.round.blocks_owed()) { _ = game.answer("pass") }
+  for _ in 0..last_passes { _ = game.answer("pass") }
+  walk_what_is_owed(edit game)
   repast = repast_after(game, [])
   for seat, who in drawn.griefs.band.members {
     lies = expected_lies(game.walk, challenges, who, drawn.griefs.musicians[seat])
-    expect lies_in(repast, who) == lies
-    expect confession_in(repast, who).ends_with(if lies.is_empty() { "told a lie." } else { "\"" })
+    expect lies_in(repast, :musician(who)) == lies
+    expect confession_in(repast, :musician(who))
+      .ends_with(if lies.is_empty() { "told a lie." } else { "\"" })
   }
 }
 
@@ -627,10 +600,10 @@ test "after any walk, no stray key or street move costs you the guess, except pa
   number: u32,
 ) {
   var game = Game { ..Game(number), walk: walk_after(drawn.deal(), steps) }
-  while game.walk.round.blocks_owed() > 0 { _ = game.answer("pass") }
+  walk_what_is_owed(edit game)
   _ = game.answer("call")
 
-  var lines = steps.filter(step => step is not :pass).map(step => line_for(step)) + ["call"]
+  var lines = steps.filter(step => step is not :pass).map(step => step.line()) + ["call"]
   for key in 0..128 {
     if u8(key) is not '1'..='9' { lines.push("{Char(u8(key))}") }  // Those name a corner.
   }

@@ -1,6 +1,9 @@
 import ./band { Band }
 import ./deal { Grief }
-import ./sample { AnyDeal, Step, pass_until, unwrapped, walk_after, walk_of, walk_with }
+import ./repast { confession_in }
+import ./sample {
+  AnyDeal, Step, owed_passes, pass_until, take_steps, unwrapped, walk_after, walk_of, walk_with,
+}
 import ./walk { Walk }
 
 test "every false bid is listed under its owner, with a reason" (
@@ -11,7 +14,7 @@ test "every false bid is listed under its owner, with a reason" (
   deal = drawn.deal()
   var walk = Walk(deal)
   pass_until(edit walk, corner)
-  sections = tell(walk.call(), number).split_text("\n\n")
+  repast = tell(walk.call(), number)
   for at, who in deal.griefs.band.members {
     grief = deal.griefs.musicians[at]
     var listed = ""
@@ -24,9 +27,9 @@ test "every false bid is listed under its owner, with a reason" (
 
     title = "{who.called} was ready at corner {grief}"
     if listed.is_empty() {
-      expect sections[at + 1] == "{title}, and never told a lie."
+      expect confession_in(repast, :musician(who)) == "{title}, and never told a lie."
     } else {
-      expect sections[at + 1].starts_with("{title}.\n{listed}  \"")
+      expect confession_in(repast, :musician(who)).starts_with("{title}.\n{listed}  \"")
     }
   }
 }
@@ -64,9 +67,9 @@ test "each musician's lies come with a reason of their own" {
   (number, band) = (each(0..6), each(Band.all))
   var walk = walk_of(band, 5, [3, 6, 2, 4, 5])  // With these griefs, everyone has a lie to tell.
   pass_until(edit walk, 6)
-  sections = tell(walk.call(), u32(number)).split_text("\n\n")
-  for at, who in band.members {
-    section = unwrapped(sections[at + 1])
+  repast = tell(walk.call(), u32(number))
+  for who in band.members {
+    section = unwrapped(confession_in(repast, :musician(who)))
     expect section.starts_with("{who.called} was ready") and section.ends_with("\"")
     for other in Musician.all {
       for choice, words in habit_words(other) {
@@ -103,19 +106,31 @@ test "no reason contradicts a lie that's listed above it" (drawn: AnyDeal, steps
   }
 }
 
-test "after any walk, your raises are owned up to, and the right corner is told" (
+test "the repast has a heading, the five by seat, you and the right corner, and no more" (
   drawn: AnyDeal,
   steps: List<Step>,
   number: u32,
 ) {
   deal = drawn.deal()
   var walk = walk_after(deal, steps)
-  while walk.round.blocks_owed() > 0 { walk.pass() }
-  [_, _, _, _, _, _, yours, last, ""] = tell(walk.call(), number).split_text("\n\n")
-    else panic("there's a heading, a section for each of the six, and a last line")
-
+  take_steps(edit walk, owed_passes(walk))
+  repast = tell(walk.call(), number)
   right_corner = max(deal.griefs.leader, deal.griefs.musicians.max() else 0)
-  expect last == "The corner to call was {right_corner}. You called at {walk.round.corner}."
+  var sections = deal.griefs.band.members.map(who => confession_in(repast, :musician(who)))
+  sections.push(confession_in(repast, :leader))
+  sections.push("The corner to call was {right_corner}. You called at {walk.round.corner}.")
+  expect repast == heading("What everybody needed") + sections.join("\n\n") + "\n\n"
+}
+
+test "after any walk, your raises are owned up to" (
+  drawn: AnyDeal,
+  steps: List<Step>,
+  number: u32,
+) {
+  deal = drawn.deal()
+  var walk = walk_after(deal, steps)
+  take_steps(edit walk, owed_passes(walk))
+  yours = confession_in(tell(walk.call(), number), :leader)
 
   var listed = "", was_high = false, was_low = false
   for walked, round in walk.rounds() {

@@ -42,9 +42,20 @@ pub fn AnyDeal.deal(self) -> Deal { Deal.arranged(@griefs, @orders) }
 
 pub type Step = pass | back | raise(Need) | ask(Musician)
 
+pub fn Step.line(self) -> Text {
+  match self {
+    :pass => "pass"
+    :back => "back"
+    :raise(blocks) => "raise {blocks}"
+    :ask(who) => "ask {who.called}"
+  }
+}
+
+// The passes that have to come before the leader may call.
+pub fn owed_passes(walk: Walk) -> List<Step> { List.filled(walk.round.blocks_owed(), Step.pass) }
+
 // Takes those of the steps that are allowed.
-pub fn walk_after(deal: Deal, steps: [Step]) -> Walk {
-  var walk = Walk(deal)
+pub fn take_steps(edit walk: Walk, steps: [Step]) {
   for step in steps {
     match step {
       :pass => walk.pass() catch _ {}
@@ -55,7 +66,11 @@ pub fn walk_after(deal: Deal, steps: [Step]) -> Walk {
       }
     }
   }
+}
 
+pub fn walk_after(deal: Deal, steps: [Step]) -> Walk {
+  var walk = Walk(deal)
+  take_steps(edit walk, steps)
   walk
 }
 
