@@ -42,3 +42,16 @@ test "after any walk, no stray key or street move costs you the guess, except pa
 
   expect costly == []
 }
+
+test "the bids can still be looked over, before the guess and after it" {
+  var game = Game(7)
+  _ = play(edit game, ["ask cleo", "pass"])
+  bids = game.answer("bids")
+  (shown, _) = bids.cut_text("Your move:")
+  expect shown.contains("At corner 1, Cleo truly needed 6.")
+
+  _ = game.answer("call")
+  expect game.answer("bids") == shown + "Name the corner, from 1 to 10, or pass.\n"
+  expect play(edit game, ["3"]).starts_with("\"That's the one")
+  expect game.answer("bids") == shown + "Walk it again? Yes, no, guests or regulars.\n"
+}

@@ -25,6 +25,12 @@ test "the next number is walked with guests or regulars, and yes keeps the kind"
   expect walk_in(game) == walk_in(Game(10))
 }
 
+test "again starts the next walk" {
+  var game = Game(7)
+  expect play(edit game, ["call", "pass", "again"]).contains(": walk 8 ")
+  expect walk_in(game) == walk_in(Game(8))
+}
+
 test "a memory isn't repeated when the kind of walk changes" (number: u32) {
   var game = Game(number), told = Set<Text>()
   for kind in ["guests", "regulars", "guests", "yes"] {

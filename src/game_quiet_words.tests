@@ -39,6 +39,25 @@ test "a quiet word and its memory stay spent when you back out of their corner" 
   expect play(edit game, ["bids"]).contains("At corner 2, Cleo truly needed 1.")
 }
 
+test "truths from corners ahead stay in the bids, and those corners allow no second word" {
+  var game = Game(10, :guests)
+  _ = play(edit game, ["pass", "ask alcide", "pass", "ask tasha", "back", "back", "raise 4"])
+  bids = game.answer("bids")
+  expect bids.starts_with("\n  Corner       1    2\n")
+  expect bids.lines().filter(line => line.starts_with("  At corner")) == [
+    "  At corner 1, you raised 4.",
+    "  At corner 2, Mr. Alcide truly needed 3.",
+    "  At corner 3, Tasha truly needed 0.",
+  ]
+
+  refusal = "There's only time for one quiet word at a corner."
+  expect play(edit game, ["ask royal"]).starts_with(refusal)
+  expect play(edit game, ["pass", "ask royal"]).starts_with(refusal)
+  screen = play(edit game, ["pass"])
+  expect screen.contains("Corner 4 of 10") and screen.contains("ask NAME (1 left)")
+  expect play(edit game, ["ask royal"]).starts_with("You fall in beside Royal.")
+}
+
 test "however you go back and forth, asking at every turn gets three truths" (
   number: u32,
   kind: Kind,

@@ -43,6 +43,16 @@ test "if the input ends just after the call, the reasons are still told" with sc
   })
 }
 
+test "exit ends the game, and so does n after a walk" with scenarios {
+  leaving = each("exit\n", "call\npass\nn\n")
+  with_tool(() => {
+    played = run_command("--walk 7", input: leaving + "help\n")
+    expect played.exit_code == 0
+    expect played.stdout.ends_with(".\n\nMind how you go.\n")
+    expect not played.stdout.contains(guide.help)  // The line after it is never read.
+  })
+}
+
 test "--guests starts a guest walk, with or without a number" with scenarios {
   with_tool(() => {
     expect run_command("--guests").stdout.contains("This walk has guests")

@@ -10,3 +10,9 @@ grep -q "That's the one" out
 # A line of ten million bytes is just another slip.
 { head -c 10000000 /dev/zero | tr '\0' x; printf '\nquit\n'; } | "$PROGRAM" > out
 grep -q 'Nobody quite caught that' out
+
+# Output that's lost to a full disk is reported.
+status=0
+"$PROGRAM" --walk 7 < /dev/null > /dev/full 2> errors || status=$?
+test "$status" -eq 1
+grep -q '^slow-block: ' errors
