@@ -9,13 +9,16 @@ pub fn read_carefully(deal: Deal) -> Ending {
   claim terminates
   claim never panics
   claim succeeds and result.verdict == :just_right and result.griefs == deal.griefs
-  claim succeeds and own_grief(result.rounds[0]) == deal.griefs.leader
+  claim succeeds and own_grief(result.rounds[0], result.truths) == deal.griefs.leader
 
-  claim before Walk.challenge(walk, who) { next_move(walk.earlier, walk.round) == :ask(who) }
-  claim before Walk.pass(walk) { next_move(walk.earlier, walk.round) == :pass }
-  claim before Walk.call(walk) { next_move(walk.earlier, walk.round) == :call }
+  claim before Walk.challenge(walk, who) {
+    next_move(walk.earlier, walk.round, walk.truths) == :ask(who)
+  }
+
+  claim before Walk.pass(walk) { next_move(walk.earlier, walk.round, walk.truths) == :pass }
+  claim before Walk.call(walk) { next_move(walk.earlier, walk.round, walk.truths) == :call }
   claim before Walk.raise(walk, blocks) {
-    next_move(walk.earlier, walk.round) == :raise_one and blocks == 1
+    next_move(walk.earlier, walk.round, walk.truths) == :raise_one and blocks == 1
   }
 
   claim Walk.back never called
@@ -27,7 +30,7 @@ pub fn read_carefully(deal: Deal) -> Ending {
     decreases last_corner - walk.round.corner + walk.words_left
 
     proof calls_at_the_right_corner(walk)
-    match next_move(walk.earlier, walk.round) {
+    match next_move(walk.earlier, walk.round, walk.truths) {
       :ask(who) => { _ = walk.challenge(who) }
       :pass => walk.pass()
       :raise_one => walk.raise(1)
@@ -39,11 +42,11 @@ pub fn read_carefully(deal: Deal) -> Ending {
 // The quiet words have gone as planned, nothing is owed, and the right corner hasn't gone by.
 spec fn is_on_course(walk: Walk) -> Bool {
   plan = asked(walk.earlier.first() else walk.round)
-  spent = min(walk.earlier.size + if walk.round.truth is none { 0 } else { 1 }, 3)
+  told_here = walk.truths[walk.round.corner - 1]
+  spent = min(walk.earlier.size + if told_here is none { 0 } else { 1 }, 3)
   walk.words_left == 3 - spent
-    and (every at in 0..min(walk.earlier.size, 3) { walk.earlier[at].truth?.who == plan[at] })
-    and (walk.round.truth is none
-      or walk.earlier.size < 3 and walk.round.truth?.who == plan[walk.earlier.size])
+    and (every at in 0..min(walk.earlier.size, 3) { walk.truths[at]?.who == plan[at] })
+    and (told_here is none or walk.earlier.size < 3 and told_here?.who == plan[walk.earlier.size])
     and (every at, truth in walk.truths { at < walk.round.corner or truth is none })
     and walk.round.blocks_owed() == 0
     and (walk.round.promised is not none)
@@ -54,15 +57,17 @@ spec fn is_on_course(walk: Walk) -> Bool {
 
 proof fn calls_at_the_right_corner(walk: Walk) {
   require is_on_course(walk)
-  claim (next_move(walk.earlier, walk.round) == :call)
+  claim (next_move(walk.earlier, walk.round, walk.truths) == :call)
     == (walk.round.corner == walk.griefs().right_corner())
-  claim if walk.earlier.size > 0 { own_grief(walk.earlier[0]) == walk.griefs().leader }
+  claim if walk.earlier.size > 0 {
+    own_grief(walk.earlier[0], walk.truths) == walk.griefs().leader
+  }
 
   if walk.earlier.size > 0 { finds_own_grief(walk) }
   if walk.earlier.size >= 3 {
     // Once the quiet words are spent, the reader is right about each of the five.
     prove every seat in seats {
-      is_ready(seat, walk.earlier, walk.round)
+      is_ready(seat, walk.earlier, walk.round, walk.truths)
         == (walk.griefs().musicians[seat] <= walk.round.corner)
     } by {
       reads_musician(walk, seat)
@@ -72,14 +77,14 @@ proof fn calls_at_the_right_corner(walk: Walk) {
 
 proof fn finds_own_grief(walk: Walk) {
   require is_on_course(walk) and walk.earlier.size > 0
-  claim own_grief(walk.earlier[0]) == walk.griefs().leader
+  claim own_grief(walk.earlier[0], walk.truths) == walk.griefs().leader
 
   hears_yvette(walk, 0)
 }
 
 proof fn reads_musician(walk: Walk, seat: Seat) {
   require is_on_course(walk) and walk.earlier.size >= 3
-  claim is_ready(seat, walk.earlier, walk.round)
+  claim is_ready(seat, walk.earlier, walk.round, walk.truths)
       == (walk.griefs().musicians[seat] <= walk.round.corner) by {
     cases walk.round.band
   }

@@ -6,13 +6,13 @@ test "careful reading wins any numbered walk" (number: u32, kind: Kind) {
   deal = Deal.numbered(number, kind)
   ending = read_carefully(deal)
   expect ending.verdict == :just_right
-  expect own_grief(ending.rounds[0]) == deal.griefs.leader
+  expect own_grief(ending.rounds[0], ending.truths) == deal.griefs.leader
 }
 
 test "careful reading wins any deal, even with ties" (drawn: AnyDeal) {
   ending = read_carefully(drawn.deal())
   expect ending.verdict == :just_right
-  expect own_grief(ending.rounds[0]) == drawn.griefs.leader
+  expect own_grief(ending.rounds[0], ending.truths) == drawn.griefs.leader
 }
 
 // Plays 500 walks with only passes, calling as soon as the rule says to.

@@ -42,7 +42,7 @@ spec fn Game.allows(self, command: Command) -> Bool {
       and blocks > promised
       and round.corner + blocks <= last_corner
     (:walking, :ask(some(:musician(who)))) =>
-      round.band.has(who) and @walk.words_left > 0 and round.truth is none
+      round.band.has(who) and @walk.words_left > 0 and @walk.truths[round.corner - 1] is none
     (:walking, :call) => promised == 0
     (:guessing(_), :number(corner)) => 1 <= corner <= last_corner
     (:guessing(_), :pass) => true

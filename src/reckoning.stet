@@ -41,8 +41,8 @@ fn lies_at(corner: Corner, person: Person, ending: Ending) -> List<Lie> {
   var lies = List<Lie>()
   if ending.truths[corner - 1] is some(truth)
       and person == :musician(truth.who)
-      and truth.said != needed {
-    lies.push(Lie { corner, said: truth.said, needed })
+      and truth.challenged_bid != needed {
+    lies.push(Lie { corner, said: truth.challenged_bid, needed })
   }
 
   if ending.rounds.get(corner - 1) is some(round)
@@ -127,7 +127,7 @@ spec fn truly_needed(person: Person, corner: Int, griefs: Griefs) -> Int {
 
 spec fn challenged(person: Person, told: Truth?) -> Int? {
   truth = try told
-  if person == :musician(truth.who) { truth.said } else { none }
+  if person == :musician(truth.who) { truth.challenged_bid } else { none }
 }
 
 // `number` is the walk's, which picks among each musician's reasons.

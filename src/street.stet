@@ -94,7 +94,10 @@ pub fn prompt(view: View) -> Text {
   (low, high) = (round.smallest_raise(), round.blocks_to_gate())
   if low == high { moves.push("raise {low}") }
   if low < high { moves.push("raise N ({low} to {high})") }
-  if view.words_left > 0 and round.truth is none { moves.push("ask NAME ({view.words_left} left)") }
+  if view.words_left > 0 and not view.is_word_spent_here {
+    moves.push("ask NAME ({view.words_left} left)")
+  }
+
   if round.blocks_owed() == 0 { moves.push("call") }
   "Your move: {moves.join(", ")}, or help.\n"
 }

@@ -6,21 +6,21 @@ import ./habits
 
 pub const quiet_words = 3
 
-// What a quiet word brought out. `said` is the bid that was challenged, since the musician may bid
-// another at that corner once the leader has gone back and raised.
-pub data Truth { who: Musician, said: Blocks, need: Need }
+// What a quiet word brought out. The challenged bid is kept because the corner's round may not have
+// it: a musician can bid another there once the leader has gone back and raised.
+pub data Truth { who: Musician, challenged_bid: Blocks, need: Need }
 
-// By corner. Going back drops a round, but what the leader was told there can't be unheard.
+// By corner. These are no part of a Round, because going back drops a round, but what the leader
+// was told there can't be unheard.
 pub type Truths = [Truth?; last_corner]
 
-// All that was said at one corner.
+// All that was said aloud at one corner.
 pub data Round {
   band: Band,
   corner: Corner,
   promised: Need?,  // what's left of an earlier raise, which is the leader's opening bid
   order: Order,
   bids: [Bid; 5],  // by seat
-  truth: Truth? = none,
   raised: Need? = none,
 }
 
@@ -43,7 +43,7 @@ pub fn Round.smallest_raise(self) -> Int { max(@last_bid(), @blocks_owed()) + 1 
 pub fn Round.blocks_to_gate(self) -> Need { last_corner - @corner }
 
 // All that the leader can see at a corner.
-pub data View { round: Round, words_left: Size, is_crowd_leaving: Bool }
+pub data View { round: Round, words_left: Size, is_word_spent_here: Bool, is_crowd_leaving: Bool }
 
 pub type Walk {
   deal: Deal,
@@ -58,8 +58,6 @@ pub type Walk {
   claim every method {
     every at, truth in old @truths { truth is none or @truths[at] == truth }
   }
-  claim @round.truth == @truths[@round.corner - 1]
-  claim every round in @earlier { round.truth == @truths[round.corner - 1] }
   claim every at, told in @truths {
     if told is some(truth) { is_true_need(truth.who, truth.need, @deal.griefs, at + 1) }
   }
@@ -91,7 +89,6 @@ spec fn follows(round: Round, before: Round?, griefs: Griefs) -> Bool {
   round.band == griefs.band
     and (round.promised else -1) == owed - 1
     and habits.are_kept(round, griefs, carried_over)
-    and if round.truth is some(truth) { is_true_need(truth.who, truth.need, griefs, round.corner) }
 }
 
 spec fn is_true_need(who: Musician, need: Int, griefs: Griefs, corner: Int) -> Bool {
@@ -257,7 +254,6 @@ fn Walk.walk_on(edit self, raised: Need?) {
   @earlier.push(Round { ..@round, raised })
   prove every at, round in @earlier { follows(round, @earlier.get(at - 1), @deal.griefs) }
   @round = hear_bids(@deal, @round.corner + 1, promised, @round.last_bid())
-  @round.truth = @truths[@round.corner - 1]
 }
 
 proof fn raise_changes_nothing_said(round: Round, raised: Need?, before: Round?, griefs: Griefs) {
@@ -307,17 +303,17 @@ spec fn Walk.round_at(self, at: Int) -> Round { @earlier.get(at) else @round }
 
 // Spends a quiet word on one musician's bid. Nobody else hears, so no later bid changes.
 pub fn Walk.challenge(edit self, who: Musician) -> Need {
-  claim succeeds == (old @round.band.has(who) and old @words_left > 0 and old @round.truth is none)
+  claim succeeds
+    == (old @round.band.has(who) and old @words_left > 0 and old @truths[@round.corner - 1] is none)
   claim if fails {
     identical(self, old self)
   } else {
     is_true_need(who, result, @griefs(), @round.corner)
       and @words_left == old @words_left - 1
       and @earlier == old @earlier
-      and @round == Round {
-        ..old @round,
-        truth: Truth { who, said: @round.bid_of(who).blocks, need: result },
-      }
+      and @round == old @round
+      and @truths[@round.corner - 1]
+        == Truth { who, challenged_bid: @round.bid_of(who).blocks, need: result }
   }
 
   claim every at, truth in @truths { at + 1 == @round.corner or truth == (old @truths)[at] }
@@ -325,13 +321,15 @@ pub fn Walk.challenge(edit self, who: Musician) -> Need {
 
   if not @round.band.has(who) { fail Refusal.absent(who) }
   if @words_left == 0 { fail Refusal.no_words_left }
-  if @round.truth is not none { fail Refusal.word_spent_here }
+  if @is_word_spent_here() { fail Refusal.word_spent_here }
   need = @deal.griefs.need(:musician(who), @round.corner)
-  @round.truth = Truth { who, said: @round.bid_of(who).blocks, need }
-  @truths[@round.corner - 1] = @round.truth
+  @truths[@round.corner - 1] = Truth { who, challenged_bid: @round.bid_of(who).blocks, need }
   @words_left -= 1
   need
 }
+
+// A word that was spent on an earlier visit to this corner counts too.
+fn Walk.is_word_spent_here(self) -> Bool { @truths[@round.corner - 1] is not none }
 
 pub fn Walk.view(self) -> View {
   // The proof that griefs stay hidden lets the screen show whatever is in a view, so this gives all
@@ -339,11 +337,16 @@ pub fn Walk.view(self) -> View {
   claim result == View {
     round: @round,
     words_left: @words_left,
+    is_word_spent_here: @truths[@round.corner - 1] is not none,
     is_crowd_leaving: is_everyone_ready(@griefs(), @round.corner - 1),
   }
 
-  is_crowd_leaving = @round.corner > @deal.griefs.right_corner()
-  View { round: @round, words_left: @words_left, is_crowd_leaving }
+  View {
+    round: @round,
+    words_left: @words_left,
+    is_word_spent_here: @is_word_spent_here(),
+    is_crowd_leaving: @round.corner > @deal.griefs.right_corner(),
+  }
 }
 
 spec fn is_everyone_ready(griefs: Griefs, corner: Int) -> Bool {

@@ -166,9 +166,10 @@ test "a corner keeps its one quiet word, however you come to it again" {
   walk.pass()
   _ = walk.challenge(:royal)
   walk.back()
-  expect walk.rounds().map(round => round.truth) == [Truth { who: :cleo, said: 6, need: 2 }]
+  expect walk.rounds().size == 1
+  expect walk.truths[0] == Truth { who: :cleo, challenged_bid: 6, need: 2 }
   expect walk.challenge(:junie) fails :word_spent_here
   if each(true, false) { walk.pass() } else { walk.raise(5) }
-  expect walk.round.truth == Truth { who: :royal, said: 4, need: 4 }
+  expect walk.truths[1] == Truth { who: :royal, challenged_bid: 4, need: 4 }
   expect walk.challenge(:junie) fails :word_spent_here
 }
