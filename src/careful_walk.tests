@@ -1,6 +1,6 @@
 import ./band { Kind }
 import ./sample { AnyDeal }
-import ./walk { Round }
+import ./rounds { Round }
 
 test "careful reading wins any numbered walk" (number: u32, kind: Kind) {
   deal = Deal.numbered(number, kind)

@@ -2,7 +2,7 @@
 // from band.stet on purpose, so that one slip can't change both.
 import ./band { Band, Bid }
 import ./deal { Griefs, Turn }
-import ./walk { Round }
+import ./rounds { Round }
 
 // `carried_over` is the last bid of the corner before.
 pub spec fn are_kept(round: Round, griefs: Griefs, carried_over: Int) -> Bool {

@@ -2,7 +2,7 @@
 // truths, which a player has seen and heard, and careful_walk.stet proves that it always wins.
 import ./band { Musician, Seat, seats }
 import ./deal { does_yvette_follow }
-import ./walk { Round, Truth, Truths }
+import ./rounds { Round, Truth, Truths }
 
 pub type Move = ask(Musician) | pass | raise_one | call
 

@@ -2,7 +2,8 @@
 import ./band { Corner, Musician, last_corner }
 import ./deal { Griefs, Person }
 import ./prose { hanging, heading, paragraphs }
-import ./walk { Ending, Round, Truth, Truths }
+import ./rounds { Round, Truth, Truths }
+import ./walk { Ending }
 
 data Lie { corner: Corner, said: Int, needed: Int }
 

@@ -2,7 +2,8 @@
 import ./band { Band, Musician, Need, last_corner }
 import ./gestures
 import ./prose { Wording, capitalized, counted, hanging, heading, paragraphs }
-import ./walk { Refusal, Round, View }
+import ./rounds { Round, View }
+import ./walk { Refusal }
 
 data Place { name: Text, sight: Text }
 

@@ -1,6 +1,6 @@
 // A table of all that the player has seen and heard, so that reading the band isn't a memory test.
 import ./band { Band }
-import ./walk { Round, Truths }
+import ./rounds { Round, Truths }
 
 pub fn table_of(band: Band, rounds: [Round], truths: Truths) -> Text {
   var text = row("Corner", rounds.map(round => "{round.corner} "))

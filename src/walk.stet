@@ -1,49 +1,12 @@
-// The rules of one walk. Whoever holds a Walk can learn its griefs by trying the call, so code that
-// mustn't know them is given only a View or the rounds.
-import ./band { Band, Bid, Blocks, Corner, Musician, Need, Seat, Situation, last_corner }
-import ./deal { Deal, Griefs, Order, Person }
+// One walk, and the leader's moves. Whoever holds a Walk can learn its griefs by trying the call,
+// so code that mustn't know them is given only the records in rounds.stet.
+import ./band { Blocks, Musician, Need, last_corner }
+import ./bidding { follows, hear_bids, is_readable, raise_changes_nothing_said }
+import ./deal { Deal, Griefs, Person }
 import ./habits
+import ./rounds { Round, Truth, Truths, View }
 
 pub const quiet_words = 3
-
-// What a quiet word brought out. The challenged bid is kept because the corner's round may not have
-// it: a musician can bid another there once the leader has gone back and raised.
-pub data Truth { who: Musician, challenged_bid: Blocks, need: Need }
-
-// By corner. These are no part of a Round, because going back drops a round, but what the leader
-// was told there can't be unheard.
-pub type Truths = [Truth?; last_corner]
-
-// All that was said aloud at one corner.
-pub data Round {
-  band: Band,
-  corner: Corner,
-  promised: Need?,  // what's left of an earlier raise, which is the leader's opening bid
-  order: Order,
-  bids: [Bid; 5],  // by seat
-  raised: Need? = none,
-}
-
-pub fn Round.bid_of(self, who: Musician) -> Bid {
-  require @band.has(who)
-
-  @bids[@band.seat_of(who)]
-}
-
-pub fn Round.speakers(self) -> List<Musician> { @order.map(seat => @band.members[seat]) }
-
-pub fn Round.last_bid(self) -> Blocks { @bids[@order[4]].blocks }
-
-// The blocks that the leader has promised, and that haven't been walked yet.
-pub fn Round.blocks_owed(self) -> Need { @promised else 0 }
-
-// A raise has to top both the last bid and the leader's own.
-pub fn Round.smallest_raise(self) -> Int { max(@last_bid(), @blocks_owed()) + 1 }
-
-pub fn Round.blocks_to_gate(self) -> Need { last_corner - @corner }
-
-// All that the leader can see at a corner.
-pub data View { round: Round, words_left: Size, is_word_spent_here: Bool, is_crowd_leaving: Bool }
 
 pub type Walk {
   deal: Deal,
@@ -78,39 +41,9 @@ pub type Walk {
   // A corner's signs can still be read later on.
   claim every round in @earlier { is_readable(round.bids, @deal.griefs, round.corner) }
 
-// Whether this is a true account of the corner after `before`, which is none for the first.
-spec fn follows(round: Round, before: Round?, griefs: Griefs) -> Bool {
-  opaque
-  (owed, carried_over) = match before {
-    some(last) => (last.raised else last.promised else 0, last.bids[last.order[4]].blocks)
-    none => (0, 0)
-  }
-
-  round.band == griefs.band
-    and (round.promised else -1) == owed - 1
-    and habits.are_kept(round, griefs, carried_over)
-}
-
 spec fn is_true_need(who: Musician, need: Int, griefs: Griefs, corner: Int) -> Bool {
   griefs.band.has(who) and every seat in 0..5 {
     if griefs.band.members[seat] == who { need == max(griefs.musicians[seat] - corner, 0) }
-  }
-}
-
-// The signs in one corner's bids that a careful reader can always count on.
-spec fn is_readable(bids: [Bid; 5], griefs: Griefs, corner: Corner) -> Bool {
-  every seat in 0..5 { gives_sign(seat, bids[seat], griefs, corner) }
-}
-
-spec fn gives_sign(seat: Seat, bid: Bid, griefs: Griefs, corner: Corner) -> Bool {
-  need = max(griefs.musicians[seat] - corner, 0)
-  match griefs.band.members[seat] {
-    :royal => (bid.blocks == 0 and not bid.shows_tell) == (need == 0)
-    :cleo => corner > 1 or bid.blocks == need + griefs.leader - 1
-    :desmond => corner > 1 or bid.blocks == need
-    :tasha => griefs.leader
-      == griefs.musicians[seat] + if bid.shows_tell { bid.blocks } else { -bid.blocks }
-    :junie | :odile | :yvette | :alcide => true
   }
 }
 
@@ -145,65 +78,6 @@ pub spec fn Walk.griefs(self) -> Griefs { @deal.griefs }
 pub fn Walk.new(take deal: Deal) -> Walk {
   round = hear_bids(deal, 1, none, 0)
   Walk { deal, round }
-}
-
-// Goes around the band at one corner. `last_said` is the last number from the corner before.
-fn hear_bids(deal: Deal, corner: Corner, promised: Need?, last_said: Blocks) -> Round {
-  proved require corner > 1 or promised is none
-  claim is_readable(result.bids, deal.griefs, corner)
-  claim habits.are_kept(result, deal.griefs, last_said)
-  claim result == Round {
-    band: deal.griefs.band,
-    corner,
-    promised,
-    order: deal.orders[corner - 1],
-    bids: result.bids,
-  }
-
-  order = deal.orders[corner - 1]
-  var bids = [Bid { blocks: 0 }; 5], highest: Blocks = promised else 0
-  var last: Blocks = promised else last_said, need_before: Need? = none
-  prove every i in 0..5 {
-    every j in 0..i { order[i] != order[j] }
-  }
-
-  for turn, seat in order {
-    spec so_far = Round { band: deal.griefs.band, corner, promised, order, bids }
-
-    invariant every i in 0..turn { habits.is_kept(so_far, i, deal.griefs, last_said) }
-    invariant last == habits.last_spoken(so_far, turn, last_said)
-    invariant need_before == habits.need_before(so_far, turn, deal.griefs)
-    invariant every blocks: Need {
-      (highest < blocks) == (blocks > 0 and habits.has_nobody_asked(so_far, turn, blocks))
-    }
-
-    invariant every i in 0..turn { gives_sign(order[i], bids[order[i]], deal.griefs, corner) }
-
-    who = deal.griefs.band.members[seat]
-    need = deal.griefs.need(:musician(who), corner)
-    bid = band.bid(who, Situation {
-      corner,
-      need,
-      leader_need: deal.griefs.need(:leader, corner),
-      leader_lag: deal.griefs.leader - deal.griefs.musicians[seat],
-      promised,
-      highest,
-      last,
-      need_before,
-    })
-
-    bids[seat] = bid
-    highest = max(highest, bid.blocks)
-    last = bid.blocks
-    need_before = need
-
-    // This bid keeps its habit, and changes nothing about those that came before it.
-    spec with_bid = Round { ..so_far, bids }
-    prove every i in 0..turn { bids[order[i]] == so_far.bids[order[i]] }
-    prove habits.is_kept(with_bid, turn, deal.griefs, last_said) by { cases who }
-  }
-
-  Round { band: deal.griefs.band, corner, promised, order, bids }
 }
 
 pub fn Walk.rounds(self) -> List<Round> { @earlier + [@round] }
@@ -254,11 +128,6 @@ fn Walk.walk_on(edit self, raised: Need?) {
   @earlier.push(Round { ..@round, raised })
   prove every at, round in @earlier { follows(round, @earlier.get(at - 1), @deal.griefs) }
   @round = hear_bids(@deal, @round.corner + 1, promised, @round.last_bid())
-}
-
-proof fn raise_changes_nothing_said(round: Round, raised: Need?, before: Round?, griefs: Griefs) {
-  require follows(round, before, griefs)
-  claim follows(Round { ..round, raised }, before, griefs)
 }
 
 // Takes back the last pass. A quiet word that was spent here stays spent.

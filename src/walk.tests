@@ -1,3 +1,4 @@
+import ./band { Bid }
 import ./sample { order_of, pass_until, walk_of, walk_with }
 
 fn numbers(walk: Walk) -> List<Int> { walk.round.bids.map(bid => Int(bid.blocks)) }
