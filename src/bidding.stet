@@ -64,6 +64,8 @@ pub fn hear_bids(deal: Deal, corner: Corner, promised: Need?, carried_over: Bloc
 }
 
 // Whether this is a true account of the corner after `before`, which is none for the first.
+// It's opaque because a Walk claims it of every round, and most proofs only carry it from one move
+// to the next. They needn't look inside, where there are five musicians' habits for each round.
 pub spec fn follows(round: Round, before: Round?, griefs: Griefs) -> Bool {
   opaque
   (owed, carried_over) = match before {
@@ -86,7 +88,10 @@ pub proof fn raise_changes_nothing_said(
   claim follows(Round { ..round, raised }, before, griefs)
 }
 
-// The signs in one corner's bids that a careful reader can always count on.
+// The signs in one corner's bids that a careful reader can always count on. They follow from
+// `habits.are_kept`, which says exactly what's bid, but turn by turn and in terms of the bids
+// before. These go by seat and hold in any speaking order, which is the form that careful_walk.stet
+// needs. Without them its proofs have to work that out again, which takes a long search.
 pub spec fn is_readable(bids: [Bid; 5], griefs: Griefs, corner: Corner) -> Bool {
   every seat in 0..5 { gives_sign(seat, bids[seat], griefs, corner) }
 }
