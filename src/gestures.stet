@@ -3,49 +3,73 @@
 // Mr. Alcide's strumming. No other gesture may mention those.
 import ./band { Bid, Musician }
 
+pub data Tell {
+  summary: Str,   // what follows the musician's name in the legend of `bids`
+  gestures: Str,  // the ways of showing it, one to a line
+}
+
 // `turn` picks among the wordings, so that the next corner gets the next one.
 pub fn describe(who: Musician, bid: Bid, turn: Size) -> Text {
-  proved require if who is :odile | :desmond | :yvette { not bid.shows_tell }
+  proved require if bid.shows_tell { tell_of(who) is not none }
 
-  choices = (if bid.shows_tell { tells(who) } else { idle(who) }).lines()
+  gestures = if bid.shows_tell {
+    tell_of(who)?.gestures else panic("{who.called} has no tell")
+  } else {
+    idle(who)
+  }
+
+  choices = gestures.lines()
   choices[turn % choices.size]
 }
 
-fn tells(who: Musician) -> Str {
-  proved require who is not :odile | :desmond | :yvette
-
+pub fn tell_of(who: Musician) -> Tell? {
   match who {
-    :cleo => """
-      She has drifted up to your shoulder.
-      She says it from just behind your shoulder.
-      She picks a thread off your shoulder.
-      Her slide comes to rest by your shoulder.
-      """
-    :royal => """
-      He polishes the bell with his cuff.
-      He breathes on the brass and polishes it.
-      "Don't wait on me." He polishes a valve cap.
-      He polishes a spot that was already shining.
-      """
-    :junie => """
-      He twists the handkerchief on his drum.
-      His hand has closed on his handkerchief.
-      He folds his handkerchief, and refolds it.
-      He says it down into his handkerchief.
-      """
-    :tasha => """
-      She takes your arm.
-      She takes your arm, and matches your step.
-      She changes hands on her horn and takes your arm.
-      She takes your arm without looking at you.
-      """
-    :alcide => """
-      He strums one soft chord.
-      He strums a chord, and lets it ring.
-      He nods to you, and strums a chord.
-      He strums a chord out of some old waltz.
-      """
-    :odile | :desmond | :yvette => panic("{who.called} has no tell")
+    :cleo => Tell {
+      summary: "at your shoulder",
+      gestures: """
+        She has drifted up to your shoulder.
+        She says it from just behind your shoulder.
+        She picks a thread off your shoulder.
+        Her slide comes to rest by your shoulder.
+        """,
+    }
+    :royal => Tell {
+      summary: "polishing",
+      gestures: """
+        He polishes the bell with his cuff.
+        He breathes on the brass and polishes it.
+        "Don't wait on me." He polishes a valve cap.
+        He polishes a spot that was already shining.
+        """,
+    }
+    :junie => Tell {
+      summary: "at his handkerchief",
+      gestures: """
+        He twists the handkerchief on his drum.
+        His hand has closed on his handkerchief.
+        He folds his handkerchief, and refolds it.
+        He says it down into his handkerchief.
+        """,
+    }
+    :tasha => Tell {
+      summary: "taking your arm",
+      gestures: """
+        She takes your arm.
+        She takes your arm, and matches your step.
+        She changes hands on her horn and takes your arm.
+        She takes your arm without looking at you.
+        """,
+    }
+    :alcide => Tell {
+      summary: "strumming",
+      gestures: """
+        He strums one soft chord.
+        He strums a chord, and lets it ring.
+        He nods to you, and strums a chord.
+        He strums a chord out of some old waltz.
+        """,
+    }
+    :odile | :desmond | :yvette => none
   }
 }
 

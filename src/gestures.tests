@@ -18,7 +18,7 @@ test "no idle gesture could be taken for anyone's tell" {
 test "every gesture fits on its bid's line" {
   who = each(Musician.all)
   expect idle(who).lines().all(gesture => gesture.size <= 51)
-  if who is not :odile | :desmond | :yvette {
-    expect tells(who).lines().all(gesture => gesture.size <= 51)
+  if tell_of(who) is some(tell) {
+    expect tell.gestures.lines().all(gesture => gesture.size <= 51)
   }
 }

@@ -42,12 +42,7 @@ pub fn another_walk(last_band: Band, band: Band) -> Text {
 
 fn who_walks(band: Band) -> Text {
   if band is :regulars {
-    return """
-      They all fib. Royal bids low out of pride, and polishes his horn when he does. Young Junie
-      echoes whoever spoke last. Your cousin Cleo and Miss Odile, who has buried two husbands, may
-      bid high to buy you time. Desmond drove in from Houston last night, and hates to hold anybody
-      up.
-      """
+    return "They all fib. {hint(:royal)} {hint(:junie)} {hint(:cleo)} {hint(:desmond)}"
   }
 
   excuses = Musician.all.filter(who => not band.has(who)).filter_map(who => excuse(who))
@@ -76,7 +71,10 @@ fn excuse(who: Musician) -> Str? {
 
 fn hint(who: Musician) -> Str {
   match who {
-    :cleo => "Your cousin Cleo may bid high to buy you time."
+    // Cleo only walks with the regulars, where her hint does for Miss Odile too.
+    :cleo => """
+      Your cousin Cleo and Miss Odile, who has buried two husbands, may bid high to buy you time.
+      """
     :royal => "Royal bids low out of pride, and polishes his horn when he does."
     :junie => "Young Junie echoes whoever spoke last."
     :odile => "Miss Odile, who has buried two husbands, may bid high to buy you time."

@@ -57,6 +57,15 @@ test "the habits page has today's five, and names nobody else" {
   expect page.contains(who.called) == band.has(who)
 }
 
+test "a walk with the regulars begins with a hint at each of the five" {
+  expect unwrapped(introduction(:regulars)).contains(unwrapped("""
+    They can. They all fib. Royal bids low out of pride, and polishes his horn when he does. Young
+    Junie echoes whoever spoke last. Your cousin Cleo and Miss Odile, who has buried two husbands,
+    may bid high to buy you time. Desmond drove in from Houston last night, and hates to hold
+    anybody up. Type 'help'
+    """))
+}
+
 test "a guest walk begins by saying who walks, and why each missing regular doesn't" {
   band = each(Band.all[1..])
   text =

@@ -55,7 +55,7 @@ pub fn place_name(round: Round) -> Str { route[round.corner - 1].name }
 
 pub fn corner(view: View, wording: Wording) -> Text {
   proved require every seat, who in view.round.band.members {
-    if who is :odile | :desmond | :yvette { not view.round.bids[seat].shows_tell }
+    if view.round.bids[seat].shows_tell { gestures.tell_of(who) is not none }
   }
 
   round = view.round

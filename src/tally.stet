@@ -1,5 +1,6 @@
 // A table of all that the player has seen and heard, so that reading the band isn't a memory test.
 import ./band { Band }
+import ./gestures { tell_of }
 import ./rounds { Round, Truths }
 
 pub fn table_of(band: Band, rounds: [Round], truths: Truths) -> Text {
@@ -19,9 +20,7 @@ pub fn table_of(band: Band, rounds: [Round], truths: Truths) -> Text {
     }))
   }
 
-  opener = if band.has(:cleo) { "Cleo at your shoulder" } else { "Tasha taking your arm" }
-  text += "\n  * {opener}, Royal polishing, or Junie at his handkerchief.\n"
-  if band.has(:alcide) { text += "  * Mr. Alcide strumming.\n" }
+  text += "\n" + legend(band)
   for at, told in truths {
     if told is some(truth) {
       text += "  At corner {at + 1}, {truth.who.called} truly needed {truth.need}.\n"
@@ -38,6 +37,14 @@ pub fn table_of(band: Band, rounds: [Round], truths: Truths) -> Text {
   }
 
   text + "\n"
+}
+
+// What a star means. Every band has three tells, and any more get a line of their own.
+fn legend(band: Band) -> Text {
+  tells = band.members.filter_map(who => "{who.called} {try tell_of(who)?.summary}")
+  var text = "  * {tells[0]}, {tells[1]}, or {tells[2]}.\n"
+  for tell in tells[3..] { text += "  * {tell}.\n" }
+  text
 }
 
 fn row(label: Str, cells: [Text]) -> Text {
