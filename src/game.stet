@@ -5,7 +5,7 @@ import ./deal { Deal }
 import ./finale
 import ./guide
 import ./memories { Memories }
-import ./prose { paragraphs, wording_of }
+import ./prose { wording_of }
 import ./reckoning
 import ./street
 import ./tally
@@ -63,7 +63,7 @@ pub fn Game.answer(edit self, line: Str) -> Text {
     some(:help) => guide.help
     some(:quit) => @leave()
     some(command) => @obey(command)
-    none => not_understood()
+    none => guide.not_understood()
   }
 
   "\n" + reply + @prompt()
@@ -76,8 +76,6 @@ pub fn Game.leave(edit self) -> Text {
   unsaid + guide.farewell
 }
 
-fn not_understood() -> Text { paragraphs("Nobody quite caught that.") }
-
 fn Game.obey(edit self, command: Command) -> Text {
   proved require command is not :quit
   claim identical(self, old self) == not (old self).allows(command)
@@ -89,7 +87,7 @@ fn Game.obey(edit self, command: Command) -> Text {
       :yes => @walk_again(@walk.round.band.kind())
       :walk_with(kind) => @walk_again(kind)
       :no => @leave()
-      else => not_understood()
+      else => guide.not_understood()
     }
     :over => panic("nothing is read once the game is over")
   }
@@ -107,25 +105,27 @@ fn Game.move(edit self, command: Command) -> Text {
     }
     :back => {
       @walk.back()
-      paragraphs("You think better of it.") + @corner()
+      street.went_back() + @corner()
     }
     :raise(some(blocks)) => {
       @walk.raise(blocks)
       street.raised(blocks) + @corner()
     }
-    :raise(none) | :number(_) => paragraphs(street.raise_range(@walk.round))
+    // A bare number is most likely meant as a bid. But a raise can't be taken back, so the game
+    // doesn't guess, and only says how to make one.
+    :raise(none) | :number(_) => street.how_to_raise(@walk.round)
     :ask(some(:musician(who))) => {
       need = @walk.challenge(who)
       street.truth(who, @walk.round, need) + @memories.tell(who)
     }
-    :ask(some(:leader)) => paragraphs("You're fine. You've been telling everybody so all morning.")
+    :ask(some(:leader)) => street.asked_yourself()
     :ask(none) => street.ask_whom(@walk.round.band)
     :call => {
       ending = @walk.call()
       @stage = :guessing(ending)
       finale.outcome(ending) + reckoning.question()
     }
-    else => not_understood()
+    else => guide.not_understood()
   }
 }
 
@@ -133,7 +133,7 @@ fn Game.guess(edit self, command: Command, ending: Ending) -> Text {
   reaction = match command {
     :number(number) if Corner.of(number) is some(corner) => reckoning.judge(corner, ending.griefs)
     :pass => ""
-    else => return not_understood()
+    else => return guide.not_understood()
   }
 
   @stage = :between_walks
@@ -153,8 +153,8 @@ fn Game.corner(self) -> Text { street.corner(@walk.view(), wording_of(@number)) 
 fn Game.prompt(self) -> Text {
   match @stage {
     :walking => street.prompt(@walk.view())
-    :guessing(_) => "Name the corner, from 1 to {last_corner}, or pass.\n"
-    :between_walks => "Walk it again? Yes, no, guests or regulars.\n"
+    :guessing(_) => reckoning.guess_prompt
+    :between_walks => reckoning.again_prompt
     :over => ""
   }
 }

@@ -4,6 +4,8 @@ import ./prose { heading, paragraphs }
 
 pub const farewell = "Mind how you go.\n"
 
+pub fn not_understood() -> Text { paragraphs("Nobody quite caught that.") }
+
 pub fn title(number: u32, kind: Kind) -> Text {
   heading("One More Slow Block: {if kind is :guests { "guest walk" } else { "walk" }} {number}")
 }

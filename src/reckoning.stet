@@ -5,6 +5,9 @@ import ./lies { Lie, lies_of }
 import ./prose { hanging, heading, paragraphs }
 import ./walk { Ending }
 
+pub const guess_prompt = "Name the corner, from 1 to {last_corner}, or pass.\n"
+pub const again_prompt = "Walk it again? Yes, no, guests or regulars.\n"
+
 pub fn question() -> Text {
   paragraphs("""
     Afterward, at the repast, the whole band ends up at one table. Miss Odile puts a plate in front

@@ -109,6 +109,8 @@ pub fn raised(blocks: Need) -> Text {
   )
 }
 
+pub fn went_back() -> Text { paragraphs("You think better of it.") }
+
 pub fn refused(refusal: Refusal, round: Round) -> Text {
   paragraphs(match refusal {
     :at_the_gate => "There's no more street. All that's left is to call it."
@@ -123,6 +125,8 @@ pub fn refused(refusal: Refusal, round: Round) -> Text {
     :at_the_start => "You haven't walked a block yet."
   })
 }
+
+pub fn how_to_raise(round: Round) -> Text { paragraphs(raise_range(round)) }
 
 pub fn raise_range(round: Round) -> Text {
   (low, high) = (round.smallest_raise(), round.blocks_to_gate())
@@ -140,6 +144,10 @@ pub fn raise_range(round: Round) -> Text {
 pub fn ask_whom(band: Band) -> Text {
   names = band.members.map(who => who.called)
   paragraphs("Ask whom? There's {names[..4].join(", ")} and {names[4]}.")
+}
+
+pub fn asked_yourself() -> Text {
+  paragraphs("You're fine. You've been telling everybody so all morning.")
 }
 
 pub fn truth(who: Musician, round: Round, need: Need) -> Text {
