@@ -106,13 +106,13 @@ pub fn Deal.arranged(griefs: Griefs, drawn: [Order; last_corner]) -> Deal {
   for at in 0..last_corner {
     invariant every done in 0..at { may_speak_in(orders[done], griefs.band, done == 0) }
 
-    orders[at] = arranged(drawn[at], griefs.band, at == 0)
+    orders[at] = allowed_order(drawn[at], griefs.band, at == 0)
   }
 
   Deal { griefs, orders }
 }
 
-fn arranged(drawn: Order, band: Band, is_first_corner: Bool) -> Order {
+fn allowed_order(drawn: Order, band: Band, is_first_corner: Bool) -> Order {
   claim may_speak_in(result, band, is_first_corner)
 
   var order = drawn

@@ -72,7 +72,9 @@ test "anyone may speak at any turn, but Cleo opens the first corner" {
   }
 }
 
-// The ticket's rules, put another way than may_speak_in puts them.
+// Who may speak when on a guest walk, put another way than may_speak_in puts it. Yvette never
+// opens, and Mr. Alcide speaks last. At the first corner Tasha opens, and Yvette doesn't follow
+// Royal.
 fn is_allowed(speakers: [Musician], corner: Int) -> Bool {
   line = speakers.map(who => who.name).join(" ")
   not line.starts_with("yvette")
@@ -94,7 +96,7 @@ test "with guests, every order that's allowed comes up, and no other" {
       for corner in [1, 2] {
         is_expected = is_allowed(order.map(seat => band.members[seat]), corner)
         expect seen.has((band, corner == 1, order)) == is_expected
-        if is_expected { expect arranged(order, band, corner == 1) == order }
+        if is_expected { expect allowed_order(order, band, corner == 1) == order }
       }
     }
   }

@@ -12,7 +12,7 @@ fn repast_after(take game: Game, lines: [Str]) -> Text {
   game.answer("pass")
 }
 
-test "the repast leaves out the corners that you backed out of" {
+test "the repast leaves out the bids that you backed out of and didn't challenge" {
   var game = Game(7)
   expect play(edit game, ["pass", "pass", "back", "BACK", "call"]).contains("Too soon")
   expect verdict_in(game) == :too_soon(:musician(:cleo))

@@ -8,8 +8,8 @@ pub data Tell {
   gestures: Str,  // the ways of showing it, one to a line
 }
 
-// `turn` picks among the wordings, so that the next corner gets the next one.
-pub fn describe(who: Musician, bid: Bid, turn: Size) -> Text {
+// `choice` picks among the gestures, and starts over after the last.
+pub fn describe(who: Musician, bid: Bid, choice: Size) -> Text {
   proved require if bid.shows_tell { tell_of(who) is not none }
 
   gestures = if bid.shows_tell {
@@ -19,7 +19,7 @@ pub fn describe(who: Musician, bid: Bid, turn: Size) -> Text {
   }
 
   choices = gestures.lines()
-  choices[turn % choices.size]
+  choices[choice % choices.size]
 }
 
 pub fn tell_of(who: Musician) -> Tell? {

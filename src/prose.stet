@@ -9,8 +9,9 @@ pub const number_words: List<Text> = [
   "twelve", "thirteen", "fourteen", "fifteen", "sixteen", "seventeen", "eighteen", "nineteen",
 ]
 
-// Picks among the ways of saying a thing. It's all that's told of a walk's number to the code that
-// describes the walk, since the whole number would give away the deal.
+// Picks among the gestures and memories. It's all that the code for corners and quiet words is told
+// of a walk's number, since the whole number would give away the deal. Only `guide.title`, which
+// prints it, and `reckoning.tell`, which comes after the call, are given the whole number.
 pub type Wording = Int where 0 <= it < wordings
 
 // Every list of gestures or memories has a size that divides this, so none is favored.

@@ -76,7 +76,7 @@ pub fn corner(view: View, wording: Wording) -> Text {
 
   for seat in round.order {
     (who, bid) = (round.band.members[seat], round.bids[seat])
-    gesture = gestures.describe(who, bid, wording + round.corner)
+    gesture = gestures.describe(who, bid, wording + round.corner)  // Each corner gets the next one.
     text += bid_line("{who.called}, {who.instrument}", bid.blocks, gesture)
   }
 
