@@ -20,7 +20,7 @@ pub fn table_of(band: Band, rounds: [Round], truths: Truths) -> Text {
     }))
   }
 
-  text += "\n" + legend(band)
+  text += legends[Int(band)]
   for at, told in truths {
     if told is some(truth) {
       text += "  At corner {at + 1}, {truth.who.called} truly needed {truth.need}.\n"
@@ -39,10 +39,12 @@ pub fn table_of(band: Band, rounds: [Round], truths: Truths) -> Text {
   text + "\n"
 }
 
+const legends: List<Text> = Band.all.map(band => legend(band))
+
 // What a star means. Every band has three tells, and any more get a line of their own.
 fn legend(band: Band) -> Text {
   tells = band.members.filter_map(who => "{who.called} {try tell_of(who)?.summary}")
-  var text = "  * {tells[0]}, {tells[1]}, or {tells[2]}.\n"
+  var text = "\n  * {tells[0]}, {tells[1]}, or {tells[2]}.\n"
   for tell in tells[3..] { text += "  * {tell}.\n" }
   text
 }
