@@ -39,8 +39,6 @@ These hold with the regulars, and with every band that has guests.
 
 ### The repast
 
-- After the call, you're asked at which corner you were ready. Your answer doesn't change the
-  ending.
 - A raise that isn't your true need counts as one lie, however long it stands.
 - A musician's reason describes their habit, and not each bid. Royal always says that he "took two
   off, or as near as I could". Desmond doesn't hedge, since a countdown ends at none.
